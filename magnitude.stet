@@ -1,0 +1,106 @@
+// Binary floating point for numbers that are never negative, with a 64-bit fraction and an exponent
+// far wider than an F64's. Each operation gives the nearest number in the direction that it's asked
+// for, so a result that can be held exactly is exact.
+
+pub type Direction = down | up
+
+pub fn Direction.opposite(self) -> Direction {
+  if self is :up { :down } else { :up }
+}
+
+internal const top_bit: u64 = 1 << 63
+
+// Zero has an exponent below every other number's, so that it needs no special case in a comparison
+// or a sum. Any two exponents can be added in an Int.
+internal const zero_exponent = -(1 << 61)
+
+// The number fraction / 2^64 * 2^exponent. The fraction's top bit is set, unless the number is 0.
+internal data Magnitude { exponent: Int, fraction: u64 }
+
+internal const zero = Magnitude { exponent: zero_exponent, fraction: 0 }
+internal const smallest = Magnitude { exponent: zero_exponent + 1, fraction: top_bit }
+internal const half = Magnitude { exponent: 0, fraction: top_bit }
+internal const one = Magnitude { exponent: 1, fraction: top_bit }
+
+internal fn Magnitude.of(n: u64) -> Magnitude {
+  if n == 0 { return zero }
+
+  shift = n.leading_zeros()
+  Magnitude { exponent: 64 - shift, fraction: n <<% shift }
+}
+
+internal fn Magnitude.is_zero(self) -> Bool { @fraction == 0 }
+
+internal fn Magnitude.is_below(self, other: Magnitude) -> Bool {
+  @exponent < other.exponent or (@exponent == other.exponent and @fraction < other.fraction)
+}
+
+internal inline fn Magnitude.times(self, other: Magnitude, direction: Direction) -> Magnitude {
+  high = @fraction.mul_high(other.fraction)
+  if high == 0 { return zero }
+
+  // The product of two fractions is at least a quarter, so it needs a shift of one bit at most.
+  low = @fraction *% other.fraction
+  shift = 1 - (high >> 63)
+  product = Magnitude {
+    exponent: @exponent + other.exponent - Int(shift),
+    fraction: (high <<% shift) | ((low >> 63) & shift),
+  }
+
+  if product.exponent <= zero_exponent { return underflow(direction) }
+  product.rounded((low <<% shift) != 0, direction)
+}
+
+internal inline fn Magnitude.plus(self, other: Magnitude, direction: Direction) -> Magnitude {
+  (larger, smaller) = if @exponent < other.exponent { (other, self) } else { (self, other) }
+  (aligned, is_inexact) = shift_right(smaller.fraction, larger.exponent - smaller.exponent)
+
+  // The carry is as good as random, so it's shifted in without a branch.
+  low = larger.fraction +% aligned
+  carry = u64(low < aligned)
+  sum = Magnitude {
+    exponent: larger.exponent + Int(carry),
+    fraction: (low >> carry) | (carry << 63),
+  }
+
+  sum.rounded(is_inexact | ((low & carry) != 0), direction)
+}
+
+// Returns 1 - self for a number up to a half. The result is at least a half, so no digits cancel.
+internal inline fn Magnitude.from_one(self, direction: Direction) -> Magnitude {
+  (whole, is_inexact) = shift_right(@fraction, -@exponent)
+  taken = whole + u64(is_inexact & (direction is :down))
+  if taken == 0 { one } else { Magnitude { exponent: 0, fraction: 0 -% taken } }
+}
+
+// Returns 1 - self for a number from a half to 1, which needs no rounding.
+internal fn Magnitude.exactly_from_one(self) -> Magnitude {
+  if self == one { return zero }
+
+  rest = Magnitude.of(0 -% @fraction)
+  Magnitude { exponent: rest.exponent - 64, fraction: rest.fraction }
+}
+
+// Finishes a result whose lower bits have been cut off. It's inexact if any of them were set.
+inline fn Magnitude.rounded(self, is_inexact: Bool, direction: Direction) -> Magnitude {
+  step = u64(is_inexact & (direction is :up))
+  fraction = @fraction +% step
+  if fraction < step {
+    return Magnitude { exponent: @exponent + 1, fraction: top_bit }
+  }
+
+  Magnitude { exponent: @exponent, fraction }
+}
+
+// Rounds a number that's above 0 and below the smallest magnitude.
+fn underflow(direction: Direction) -> Magnitude {
+  if direction is :up { smallest } else { zero }
+}
+
+// Shifts by any distance, and says whether a set bit was lost.
+inline fn shift_right(bits: u64, distance: Int) -> (u64, Bool) {
+  if distance >= 64 { return (0, bits != 0) }
+
+  kept = bits >> distance
+  (kept, (kept <<% distance) != bits)
+}

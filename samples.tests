@@ -1,0 +1,28 @@
+// Random inputs that lean toward the bit patterns where rounding goes wrong.
+import random { Rng }
+import ./magnitude { Magnitude, top_bit }
+
+// Often has a long run of zeros or ones, which makes exact results and long carries.
+pub fn fraction(edit rng: Rng) -> u64 {
+  bits = match rng.below(3) {
+    0 => rng.next()
+    1 => rng.next() >> rng.below(64)
+    else => rng.next() <<% rng.below(64)
+  }
+
+  (if rng.chance(0.5) { bits } else { ~bits }) | top_bit
+}
+
+// Returns a number from 0 to a half.
+pub fn up_to_half(edit rng: Rng) -> Magnitude {
+  exponent = match rng.below(12) {
+    0 => return magnitude.zero
+    1 => return magnitude.half
+    2..=5 => rng.between(-3, -1)
+    6..=7 => rng.between(-67, -61)
+    8..=10 => rng.between(-70, -1)
+    else => rng.between(-1200, -1)
+  }
+
+  Magnitude { exponent, fraction: fraction(edit rng) }
+}
