@@ -1,6 +1,7 @@
 // The plain version that the tests compare with: fractions of whole numbers of any size. They're
 // never rounded, so the textbook formulas are right for them.
 import big { Nat }
+import ./point { Probability }
 
 pub data Exact { numerator: Nat, denominator: Nat }
 
@@ -14,6 +15,14 @@ pub fn binary(n: u64, power: Int) -> Exact {
     numerator: Nat.from_u64(n).shl(max(power, 0)),
     denominator: Nat.from_u64(1).shl(max(-power, 0)),
   }
+}
+
+// Reads a probability's value straight from its bits.
+pub fn of(probability: Probability) -> Exact {
+  (head, fraction) = probability.words()
+  exponent = Int(head & 0x7fff_ffff_ffff_ffff) - (1 << 61)
+  tail = if fraction == 0 { ratio(0, 1) } else { binary(fraction, exponent - 64) }
+  if (head >> 63) == 1 { tail.complement() } else { tail }
 }
 
 pub fn Exact.times(self, other: Exact) -> Exact {

@@ -15,12 +15,27 @@ internal const top_bit: u64 = 1 << 63
 internal const zero_exponent = -(1 << 61)
 
 // The number fraction / 2^64 * 2^exponent. The fraction's top bit is set, unless the number is 0.
-internal data Magnitude { exponent: Int, fraction: u64 }
+internal type Magnitude { pub readonly exponent: Int, pub readonly fraction: u64 }
+  claim is_normalized(@exponent, @fraction)
+
+internal fn is_normalized(exponent: Int, fraction: u64) -> Bool {
+  if fraction == 0 {
+    exponent == zero_exponent
+  } else {
+    exponent > zero_exponent and fraction >= top_bit
+  }
+}
 
 internal const zero = Magnitude { exponent: zero_exponent, fraction: 0 }
 internal const smallest = Magnitude { exponent: zero_exponent + 1, fraction: top_bit }
 internal const half = Magnitude { exponent: 0, fraction: top_bit }
 internal const one = Magnitude { exponent: 1, fraction: top_bit }
+
+internal fn Magnitude.new(exponent: Int, fraction: u64) -> Magnitude {
+  proved require is_normalized(exponent, fraction)
+
+  Magnitude { exponent, fraction }
+}
 
 internal fn Magnitude.of(n: u64) -> Magnitude {
   if n == 0 { return zero }
@@ -42,12 +57,10 @@ internal inline fn Magnitude.times(self, other: Magnitude, direction: Direction)
   // The product of two fractions is at least a quarter, so it needs a shift of one bit at most.
   low = @fraction *% other.fraction
   shift = 1 - (high >> 63)
-  product = Magnitude {
-    exponent: @exponent + other.exponent - Int(shift),
-    fraction: (high <<% shift) | ((low >> 63) & shift),
-  }
+  exponent = @exponent + other.exponent - Int(shift)
+  if exponent <= zero_exponent { return underflow(direction) }
 
-  if product.exponent <= zero_exponent { return underflow(direction) }
+  product = Magnitude { exponent, fraction: (high <<% shift) | ((low >> 63) & shift) }
   product.rounded((low <<% shift) != 0, direction)
 }
 
@@ -68,6 +81,8 @@ internal inline fn Magnitude.plus(self, other: Magnitude, direction: Direction) 
 
 // Returns 1 - self for a number up to a half. The result is at least a half, so no digits cancel.
 internal inline fn Magnitude.from_one(self, direction: Direction) -> Magnitude {
+  proved require not half.is_below(self)
+
   (whole, is_inexact) = shift_right(@fraction, -@exponent)
   taken = whole + u64(is_inexact & (direction is :down))
   if taken == 0 { one } else { Magnitude { exponent: 0, fraction: 0 -% taken } }
@@ -75,6 +90,8 @@ internal inline fn Magnitude.from_one(self, direction: Direction) -> Magnitude {
 
 // Returns 1 - self for a number from a half to 1, which needs no rounding.
 internal fn Magnitude.exactly_from_one(self) -> Magnitude {
+  proved require not @is_below(half) and not one.is_below(self)
+
   if self == one { return zero }
 
   rest = Magnitude.of(0 -% @fraction)
@@ -83,6 +100,8 @@ internal fn Magnitude.exactly_from_one(self) -> Magnitude {
 
 // Finishes a result whose lower bits have been cut off. It's inexact if any of them were set.
 inline fn Magnitude.rounded(self, is_inexact: Bool, direction: Direction) -> Magnitude {
+  proved require not (is_inexact and @is_zero())
+
   step = u64(is_inexact & (direction is :up))
   fraction = @fraction +% step
   if fraction < step {

@@ -7,6 +7,8 @@ fn Magnitude.exact(self) -> Exact {
 }
 
 fn Magnitude.next(self) -> Magnitude {
+  require not @is_zero()
+
   if @fraction == u64.max_value() {
     return Magnitude { exponent: @exponent + 1, fraction: top_bit }
   }

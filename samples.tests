@@ -1,6 +1,7 @@
 // Random inputs that lean toward the bit patterns where rounding goes wrong.
 import random { Rng }
 import ./magnitude { Magnitude, top_bit }
+import ./point { Probability }
 
 // Often has a long run of zeros or ones, which makes exact results and long carries.
 pub fn fraction(edit rng: Rng) -> u64 {
@@ -24,5 +25,10 @@ pub fn up_to_half(edit rng: Rng) -> Magnitude {
     else => rng.between(-1200, -1)
   }
 
-  Magnitude { exponent, fraction: fraction(edit rng) }
+  Magnitude(exponent, fraction(edit rng))
+}
+
+pub fn probability(edit rng: Rng) -> Probability {
+  unlikely = Probability.of(up_to_half(edit rng))
+  if rng.chance(0.5) { unlikely } else { unlikely.complement() }
 }

@@ -1,0 +1,73 @@
+// A single probability in two words. Only this module knows how the words are laid out.
+import ./magnitude { Direction, Magnitude, top_bit, zero_exponent }
+
+// An exact number from 0 to 1. What's stored is its *tail*, which is the smaller of the chance and
+// its complement.
+//
+// The head's top bit is the side flag, which is set if the tail is the complement. Its other bits
+// are the tail's exponent, counted up from zero's. A half is always stored as the chance, so each
+// number has only one form, and == compares values.
+pub type Probability { head: u64, fraction: u64 }
+  claim are_valid_words(@head, @fraction)
+
+pub Probability is Equal
+
+pub fn Probability.zero() -> Probability { Probability.of_tail(magnitude.zero, is_likely: false) }
+
+pub fn Probability.one() -> Probability { Probability.of_tail(magnitude.zero, is_likely: true) }
+
+// Returns 1 minus this probability, exactly.
+pub fn Probability.complement(self) -> Probability {
+  if @tail() == magnitude.half { return self }
+  Probability { head: @head ^ top_bit, fraction: @fraction }
+}
+
+pub fn Probability.is_below(self, other: Probability) -> Bool {
+  if @is_likely() != other.is_likely() { return other.is_likely() }
+  if @is_likely() { other.tail().is_below(@tail()) } else { @tail().is_below(other.tail()) }
+}
+
+// Whether it's above a half, so that the complement is what's stored.
+pub fn Probability.is_likely(self) -> Bool { @head >= top_bit }
+
+// Returns the stored bits: the side flag and the exponent, and then the fraction.
+pub fn Probability.words(self) -> (u64, u64) { (@head, @fraction) }
+
+// Undoes `words`. Returns none if no probability has these bits.
+pub fn Probability.from_words(head: u64, fraction: u64) -> Probability? {
+  if are_valid_words(head, fraction) { Probability { head, fraction } } else { none }
+}
+
+// Stores a number from 0 to 1 on whichever side is smaller. Nothing is rounded.
+internal inline fn Probability.of(chance: Magnitude) -> Probability {
+  proved require not magnitude.one.is_below(chance)
+
+  if magnitude.half.is_below(chance) {
+    return Probability.of_tail(chance.exactly_from_one(), is_likely: true)
+  }
+
+  Probability.of_tail(chance, is_likely: false)
+}
+
+internal fn Probability.tail(self) -> Magnitude { Magnitude(exponent_in(@head), @fraction) }
+
+// Returns the chance itself. Near 1 that loses the tail's digits, so it's only fit to be a factor
+// or a term in a sum, and mustn't be subtracted from anything.
+internal inline fn Probability.chance(self, direction: Direction) -> Magnitude {
+  if @is_likely() { @tail().from_one(direction) } else { @tail() }
+}
+
+fn Probability.of_tail(tail: Magnitude, is_likely: Bool) -> Probability {
+  proved require tail.is_below(magnitude.half) or (tail == magnitude.half and not is_likely)
+
+  side = if is_likely { top_bit } else { 0 }
+  Probability { head: side + u64(tail.exponent - zero_exponent), fraction: tail.fraction }
+}
+
+fn exponent_in(head: u64) -> Int { Int(head % top_bit) + zero_exponent }
+
+fn are_valid_words(head: u64, fraction: u64) -> Bool {
+  exponent = exponent_in(head)
+  is_half = exponent == 0 and fraction == top_bit and head < top_bit
+  is_half or (exponent < 0 and magnitude.is_normalized(exponent, fraction))
+}
