@@ -1,7 +1,7 @@
 // The plain version that the tests compare with: fractions of whole numbers of any size. They're
 // never rounded, so the textbook formulas are right for them.
 import big { Nat }
-import ./point { Probability }
+import ./probability { Bounds, Probability }
 
 pub data Exact { numerator: Nat, denominator: Nat }
 
@@ -49,3 +49,26 @@ pub fn Exact.is_at_most(self, other: Exact) -> Bool {
 }
 
 pub fn Exact.equals(self, other: Exact) -> Bool { @is_at_most(other) and other.is_at_most(self) }
+
+pub fn Exact.is_within(self, bounds: Bounds) -> Bool {
+  of(bounds.lower).is_at_most(self) and @is_at_most(of(bounds.upper))
+}
+
+// Whether a probability is this close to the truth, as a share of whichever is smaller, the true
+// chance or its complement. Enclosing the truth isn't enough, since bounds of 0 and 1 always do.
+pub fn Exact.agrees_with(self, probability: Probability, bits: Int) -> Bool {
+  (truth, answer) = if @is_at_most(ratio(1, 2)) {
+    (self, of(probability))
+  } else {
+    (@complement(), of(probability).complement())
+  }
+
+  margin = truth.times(binary(1, -bits))
+  answer.is_at_most(truth.plus(margin)) and truth.is_at_most(answer.plus(margin))
+}
+
+// Expects the bounds to enclose the true range, and each to match its end to this many bits.
+pub fn expect_tight(bounds: Bounds, least: Exact, most: Exact, bits: Int) {
+  expect least.is_within(bounds) and most.is_within(bounds)
+  expect least.agrees_with(bounds.lower, bits) and most.agrees_with(bounds.upper, bits)
+}

@@ -64,6 +64,21 @@ internal inline fn Magnitude.times(self, other: Magnitude, direction: Direction)
   product.rounded((low <<% shift) != 0, direction)
 }
 
+internal fn Magnitude.over(self, divisor: Magnitude, direction: Direction) -> Magnitude {
+  require not divisor.is_zero()
+
+  if @is_zero() { return zero }
+
+  // The dividend is halved if the quotient would otherwise need 65 bits.
+  shift = u64(@fraction >= divisor.fraction)
+  (high, low) = (@fraction >> shift, (@fraction & shift) << 63)
+  (fraction, remainder) = high.div_wide(low, divisor.fraction)
+  exponent = @exponent - divisor.exponent + Int(shift)
+  if exponent <= zero_exponent { return underflow(direction) }
+
+  Magnitude { exponent, fraction }.rounded(remainder != 0, direction)
+}
+
 internal inline fn Magnitude.plus(self, other: Magnitude, direction: Direction) -> Magnitude {
   (larger, smaller) = if @exponent < other.exponent { (other, self) } else { (self, other) }
   (aligned, is_inexact) = shift_right(smaller.fraction, larger.exponent - smaller.exponent)

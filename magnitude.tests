@@ -40,6 +40,14 @@ test "products and sums are rounded to the nearest number in each direction" (se
   }
 }
 
+test "a quotient is rounded to the nearest number in each direction" (seed: u64) {
+  var rng = random.new(seed)
+  for _ in 0..50 {
+    (a, b) = (samples.fraction(edit rng) >> rng.below(64), samples.fraction(edit rng))
+    expect_nearest(exact.ratio(a, b), direction => Magnitude.of(a).over(Magnitude.of(b), direction))
+  }
+}
+
 test "subtracting from 1 is rounded, and subtracting that from 1 is exact" (seed: u64) {
   var rng = random.new(seed)
   for _ in 0..50 {

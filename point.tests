@@ -8,7 +8,7 @@ expect exact.of(Probability.one()).equals(exact.ratio(1, 1))
 test "the complement is exact, and taking it twice gives the same bits" (seed: u64) {
   var rng = random.new(seed)
   for _ in 0..50 {
-    p = samples.probability(edit rng)
+    p = samples.point(edit rng)
     expect exact.of(p.complement()).equals(exact.of(p).complement())
     expect p.complement().complement().words() == p.words()
   }
@@ -17,7 +17,7 @@ test "the complement is exact, and taking it twice gives the same bits" (seed: u
 test "probabilities are compared by their values" (seed: u64) {
   var rng = random.new(seed)
   for _ in 0..50 {
-    (a, b) = (samples.probability(edit rng), samples.probability(edit rng))
+    (a, b) = (samples.point(edit rng), samples.point(edit rng))
     expect a.is_below(b) == not exact.of(b).is_at_most(exact.of(a))
     expect (a == b) == exact.of(a).equals(exact.of(b))
     expect a.is_likely() == not exact.of(a).is_at_most(exact.ratio(1, 2))
@@ -32,7 +32,7 @@ test "a number above a half is stored as its complement" {
 
 test "a probability's words read back" (seed: u64) {
   var rng = random.new(seed)
-  p = samples.probability(edit rng)
+  p = samples.point(edit rng)
   (head, fraction) = p.words()
   expect Probability.from_words(head, fraction) == p
 }

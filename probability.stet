@@ -1,7 +1,71 @@
 // Probabilities that keep their digits close to 0 and close to 1.
+//
+// An event's chance is a Bounds: two Probability values that the true chance lies between. Every
+// operation rounds the lower one down and the upper one up.
 
 pub module
 
+import ./magnitude { Magnitude }
 import ./point
 
 pub type Probability = point.Probability
+
+// The true chance of an event is at least `lower` and at most `upper`.
+pub type Bounds { pub readonly lower: Probability, pub readonly upper: Probability }
+  tested claim not @upper.is_below(@lower)
+
+// Why some input isn't a probability.
+pub type Invalid = not_a_number | out_of_range
+
+pub Invalid is Shown {
+  fn text(self) -> Text {
+    match self {
+      :not_a_number => "the probability isn't a number"
+      :out_of_range => "the probability isn't between 0 and 1"
+    }
+  }
+}
+
+pub fn Bounds.exactly(chance: Probability) -> Bounds { Bounds { lower: chance, upper: chance } }
+
+pub fn impossible() -> Bounds { Bounds.exactly(Probability.zero()) }
+
+pub fn certain() -> Bounds { Bounds.exactly(Probability.one()) }
+
+// The chance of `count` in `total`, such as 1 in 10,000.
+pub fn ratio(count: Int, total: Int) -> Bounds fails Invalid {
+  if total == 0 { fail :not_a_number }
+  if not (0 <= count <= total) { fail :out_of_range }
+
+  rest = total - count
+  tail = Magnitude.of(u64(min(count, rest)))
+  whole = Magnitude.of(u64(total))
+  bounds = enclosing(tail.over(whole, :down), tail.over(whole, :up))
+  if rest < count { bounds.complement() } else { bounds }
+}
+
+// Returns the narrowest bounds that cover both of these, for a chance that's only known to lie
+// between two estimates.
+pub fn Bounds.spanning(self, other: Bounds) -> Bounds {
+  Bounds {
+    lower: if other.lower.is_below(@lower) { other.lower } else { @lower },
+    upper: if @upper.is_below(other.upper) { other.upper } else { @upper },
+  }
+}
+
+// Whether the event is known never to happen. A lower bound of 0 doesn't say that.
+pub fn Bounds.is_impossible(self) -> Bool { @upper == Probability.zero() }
+
+// Whether the event is known always to happen. An upper bound of 1 doesn't say that.
+pub fn Bounds.is_certain(self) -> Bool { @lower == Probability.one() }
+
+// The chance that the event doesn't happen. Nothing is rounded.
+pub fn Bounds.complement(self) -> Bounds {
+  Bounds { lower: @upper.complement(), upper: @lower.complement() }
+}
+
+fn enclosing(least: Magnitude, most: Magnitude) -> Bounds {
+  proved require not most.is_below(least) and not magnitude.one.is_below(most)
+
+  Bounds { lower: Probability.of(least), upper: Probability.of(most) }
+}

@@ -1,7 +1,7 @@
 // Random inputs that lean toward the bit patterns where rounding goes wrong.
 import random { Rng }
 import ./magnitude { Magnitude, top_bit }
-import ./point { Probability }
+import ./probability { Bounds, Probability }
 
 // Often has a long run of zeros or ones, which makes exact results and long carries.
 pub fn fraction(edit rng: Rng) -> u64 {
@@ -28,7 +28,13 @@ pub fn up_to_half(edit rng: Rng) -> Magnitude {
   Magnitude(exponent, fraction(edit rng))
 }
 
-pub fn probability(edit rng: Rng) -> Probability {
+pub fn point(edit rng: Rng) -> Probability {
   unlikely = Probability.of(up_to_half(edit rng))
   if rng.chance(0.5) { unlikely } else { unlikely.complement() }
+}
+
+// Half of these are exact, and the rest are ranges.
+pub fn bounds(edit rng: Rng) -> Bounds {
+  first = Bounds.exactly(point(edit rng))
+  if rng.chance(0.5) { first } else { first.spanning(Bounds.exactly(point(edit rng))) }
 }
