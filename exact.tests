@@ -44,6 +44,10 @@ pub fn Exact.complement(self) -> Exact {
   Exact { numerator, denominator: @denominator }
 }
 
+pub fn Exact.either(self, other: Exact) -> Exact {
+  @complement().times(other.complement()).complement()
+}
+
 pub fn Exact.is_at_most(self, other: Exact) -> Bool {
   @numerator.mul(other.denominator).compare(other.numerator.mul(@denominator)) <= 0
 }

@@ -51,6 +51,9 @@ internal fn Magnitude.is_below(self, other: Magnitude) -> Bool {
 }
 
 internal inline fn Magnitude.times(self, other: Magnitude, direction: Direction) -> Magnitude {
+  claim if not one.is_below(other) { not @is_below(result) }
+  claim if not one.is_below(self) { not other.is_below(result) }
+
   high = @fraction.mul_high(other.fraction)
   if high == 0 { return zero }
 

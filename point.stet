@@ -38,6 +38,29 @@ pub fn Probability.from_words(head: u64, fraction: u64) -> Probability? {
   if are_valid_words(head, fraction) { Probability { head, fraction } } else { none }
 }
 
+// The product of two probabilities, rounded in this direction.
+internal inline fn Probability.times(
+  self,
+  other: Probability,
+  direction: Direction,
+) -> Probability {
+  if not (@is_likely() and other.is_likely()) {
+    product = @chance(direction).times(other.chance(direction), direction)
+    return Probability.of_tail(product, is_likely: false)
+  }
+
+  // With tails x and y, the product's complement is x + y(1 - x), in which nothing cancels. Taking
+  // the larger as x keeps the rounded sum from falling below either of them.
+  (x, y) = if @tail().is_below(other.tail()) {
+    (other.tail(), @tail())
+  } else {
+    (@tail(), other.tail())
+  }
+
+  reversed = direction.opposite()
+  Probability.of(x.plus(y.times(x.from_one(reversed), reversed), reversed)).complement()
+}
+
 // Stores a number from 0 to 1 on whichever side is smaller. Nothing is rounded.
 internal inline fn Probability.of(chance: Magnitude) -> Probability {
   proved require not magnitude.one.is_below(chance)

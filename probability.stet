@@ -64,6 +64,20 @@ pub fn Bounds.complement(self) -> Bounds {
   Bounds { lower: @upper.complement(), upper: @lower.complement() }
 }
 
+// The chance that two independent events both happen.
+pub fn Bounds.both(self, other: Bounds) -> Bounds {
+  claim never allocates
+
+  Bounds { lower: @lower.times(other.lower, :down), upper: @upper.times(other.upper, :up) }
+}
+
+// The chance that at least one of two independent events happens.
+pub fn Bounds.either(self, other: Bounds) -> Bounds {
+  claim never allocates
+
+  @complement().both(other.complement()).complement()
+}
+
 fn enclosing(least: Magnitude, most: Magnitude) -> Bounds {
   proved require not most.is_below(least) and not magnitude.one.is_below(most)
 
