@@ -17,6 +17,12 @@ pub fn binary(n: u64, power: Int) -> Exact {
   }
 }
 
+// Returns digits / 10^places.
+pub fn decimal(digits: Str, places: Size) -> Exact {
+  numerator = Nat.parse_decimal(digits) else panic("{digits} isn't a whole number")
+  Exact { numerator, denominator: Nat.from_u64(10).pow(places) }
+}
+
 // Reads a probability's value straight from its bits.
 pub fn of(probability: Probability) -> Exact {
   (head, fraction) = probability.words()
@@ -46,6 +52,10 @@ pub fn Exact.complement(self) -> Exact {
 
 pub fn Exact.either(self, other: Exact) -> Exact {
   @complement().times(other.complement()).complement()
+}
+
+pub fn Exact.power(self, n: Size) -> Exact {
+  Exact { numerator: @numerator.pow(n), denominator: @denominator.pow(n) }
 }
 
 pub fn Exact.is_at_most(self, other: Exact) -> Bool {

@@ -14,6 +14,12 @@ pub type Probability = point.Probability
 pub type Bounds { pub readonly lower: Probability, pub readonly upper: Probability }
   tested claim not @upper.is_below(@lower)
 
+// A number of years, trials or events.
+pub type Count = Int where it >= 0
+
+// How one event's chance compares with another's.
+pub type Ranking = less_likely | more_likely | overlapping
+
 // Why some input isn't a probability.
 pub type Invalid = not_a_number | out_of_range
 
@@ -76,6 +82,40 @@ pub fn Bounds.either(self, other: Bounds) -> Bounds {
   claim never allocates
 
   @complement().both(other.complement()).complement()
+}
+
+// The chance that the event happens in every one of this many independent years, or other trials.
+// That's certain if there are none.
+pub fn Bounds.every_time_in(self, years: Count) -> Bounds {
+  claim never allocates
+
+  if years == 0 { return certain() }
+
+  // Square and multiply, so there's a step for each bit of the count and not for each year.
+  var total = self
+  for bit in reverse 0..u64(years).bit_width() - 1 {
+    total = total.both(total)
+    if ((years >> bit) & 1) == 1 { total = total.both(self) }
+  }
+
+  total
+}
+
+// The chance that the event happens at least once in this many independent years, or other trials.
+pub fn Bounds.at_least_once_in(self, years: Count) -> Bounds {
+  claim never allocates
+
+  @complement().every_time_in(years).complement()
+}
+
+// Compares this event with another, such as the failures of two designs. If their bounds share even
+// one value, they aren't ranked.
+pub fn Bounds.rank(self, other: Bounds) -> Ranking {
+  claim never allocates
+
+  if @upper.is_below(other.lower) { return :less_likely }
+  if other.upper.is_below(@lower) { return :more_likely }
+  :overlapping
 }
 
 fn enclosing(least: Magnitude, most: Magnitude) -> Bounds {
