@@ -61,6 +61,38 @@ internal inline fn Probability.times(
   Probability.of(x.plus(y.times(x.from_one(reversed), reversed), reversed)).complement()
 }
 
+// With this probability as p, returns p * if_so + (1 - p) * if_not, rounded in this direction.
+internal inline fn Probability.blend(
+  self,
+  if_so: Probability,
+  if_not: Probability,
+  direction: Direction,
+) -> Probability {
+  (rare, usual) = if @is_likely() { (if_not, if_so) } else { (if_so, if_not) }
+
+  // Blending the complements gives the complement. The usual case has at least half of the weight,
+  // so on its smaller side the sum is at most 3/4, and can be taken from 1 without canceling.
+  if usual.is_likely() {
+    weighted_sum(@tail(), rare.complement(), usual.tail(), direction.opposite()).complement()
+  } else {
+    weighted_sum(@tail(), rare, usual.tail(), direction)
+  }
+}
+
+// Returns weight * rare + (1 - weight) * usual.
+inline fn weighted_sum(
+  weight: Magnitude,
+  rare: Probability,
+  usual: Magnitude,
+  direction: Direction,
+) -> Probability {
+  proved require not magnitude.half.is_below(weight) and not magnitude.half.is_below(usual)
+
+  rare_part = weight.times(rare.chance(direction), direction)
+  usual_part = weight.from_one(direction).times(usual, direction)
+  Probability.of(rare_part.plus(usual_part, direction))
+}
+
 // Stores a number from 0 to 1 on whichever side is smaller. Nothing is rounded.
 internal inline fn Probability.of(chance: Magnitude) -> Probability {
   proved require not magnitude.one.is_below(chance)

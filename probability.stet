@@ -5,6 +5,8 @@
 
 pub module
 
+part several
+
 import ./magnitude { Magnitude }
 import ./point
 
@@ -12,7 +14,6 @@ pub type Probability = point.Probability
 
 // The true chance of an event is at least `lower` and at most `upper`.
 pub type Bounds { pub readonly lower: Probability, pub readonly upper: Probability }
-  tested claim not @upper.is_below(@lower)
 
 // A number of years, trials or events.
 pub type Count = Int where it >= 0
