@@ -101,8 +101,7 @@ internal inline fn Magnitude.plus(self, other: Magnitude, direction: Direction) 
 internal inline fn Magnitude.from_one(self, direction: Direction) -> Magnitude {
   proved require not half.is_below(self)
 
-  (whole, is_inexact) = shift_right(@fraction, -@exponent)
-  taken = whole + u64(is_inexact & (direction is :down))
+  taken = @in_units_of(-64, direction.opposite())
   if taken == 0 { one } else { Magnitude { exponent: 0, fraction: 0 -% taken } }
 }
 
@@ -114,6 +113,19 @@ internal fn Magnitude.exactly_from_one(self) -> Magnitude {
 
   rest = Magnitude.of(0 -% @fraction)
   Magnitude { exponent: rest.exponent - 64, fraction: rest.fraction }
+}
+
+// Returns the nearest F64 in this direction, for a number up to 1.
+internal fn Magnitude.to_float(self, direction: Direction) -> F64 {
+  // An F64 keeps 53 bits, and none that's worth less than 2^-1074.
+  last_place = max(@exponent - 53, -1074)
+  F64(@in_units_of(last_place, direction)).ldexp(last_place)
+}
+
+// Divides by 2^place, and rounds to a whole number.
+internal inline fn Magnitude.in_units_of(self, place: Int, direction: Direction) -> u64 {
+  (whole, is_inexact) = shift_right(@fraction, 64 + place - @exponent)
+  whole + u64(is_inexact & (direction is :up))
 }
 
 // Finishes a result whose lower bits have been cut off. It's inexact if any of them were set.

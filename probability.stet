@@ -5,7 +5,7 @@
 
 pub module
 
-part several
+part several, floats
 
 import ./magnitude { Magnitude }
 import ./point
