@@ -115,6 +115,19 @@ internal fn Magnitude.exactly_from_one(self) -> Magnitude {
   Magnitude { exponent: rest.exponent - 64, fraction: rest.fraction }
 }
 
+// Returns a bound on 10^n. It's exact up to 10^27, and past that may not be the nearest bound.
+internal fn power_of_ten(n: Int, direction: Direction) -> Magnitude {
+  require n >= 0
+
+  var total = one
+  for bit in reverse 0..u64(n).bit_width() {
+    total = total.times(total, direction)
+    if ((n >> bit) & 1) == 1 { total = total.times(Magnitude.of(10), direction) }
+  }
+
+  total
+}
+
 // Returns the nearest F64 in this direction, for a number up to 1.
 internal fn Magnitude.to_float(self, direction: Direction) -> F64 {
   // An F64 keeps 53 bits, and none that's worth less than 2^-1074.

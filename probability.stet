@@ -5,7 +5,7 @@
 
 pub module
 
-part several, floats
+part several, floats, reading
 
 import ./magnitude { Magnitude }
 import ./point
@@ -120,7 +120,7 @@ pub fn Bounds.rank(self, other: Bounds) -> Ranking {
 }
 
 fn enclosing(least: Magnitude, most: Magnitude) -> Bounds {
-  proved require not most.is_below(least) and not magnitude.one.is_below(most)
+  require not most.is_below(least) and not magnitude.one.is_below(most)
 
   Bounds { lower: Probability.of(least), upper: Probability.of(most) }
 }

@@ -1,0 +1,86 @@
+// Reads a probability from decimal text.
+part of probability
+
+// Every number with this many digits fits in a u64.
+const digits_in_word = 19
+
+// A larger exponent gives the same answer as this one, since either puts the number far above 1 or
+// far below the smallest probability, however many digits come before it.
+const farthest_exponent = 1_000_000_000_000_000_000
+
+// Reads a decimal such as "0.25", "3e-400" or "0.9999999999999999999999", or a complement such as
+// "1 - 1e-30". It may have any number of digits, and the bounds enclose exactly what's written.
+pub fn parse(text: Str) -> Bounds fails Invalid {
+  (before, after) = text.cut('-')
+  if before.trim() == "1" and after is some(risk) { return parse_signed(risk.trim()).complement() }
+  parse_signed(text.trim())
+}
+
+fn parse_signed(text: Str) -> Bounds fails Invalid {
+  (is_negative, unsigned) = split_sign(text)
+  bounds = parse_unsigned(unsigned)
+  if is_negative and not bounds.is_impossible() { fail :out_of_range }
+  bounds
+}
+
+fn parse_unsigned(text: Str) -> Bounds fails Invalid {
+  (number, exponent_text) = if text.has('E') { text.cut('E') } else { text.cut('e') }
+  exponent = if exponent_text is some(written) { parse_exponent(written) } else { 0 }
+  (whole, fraction) = number.cut('.')
+  all_digits = whole + (fraction else "")
+  if not is_digits(all_digits) { fail :not_a_number }
+
+  digits = all_digits.trim_chars("0")
+  if digits.is_empty() { return impossible() }
+
+  // The number is 0.digits, with this many zeros after the point.
+  zeros = all_digits.bytes.skip(0, "0") - whole.size - exponent
+  if zeros == -1 and digits == "1" { return certain() }
+  if zeros < 0 { fail :out_of_range }
+
+  // The digits are subtracted from 1 before anything is rounded, so a run of nines loses nothing.
+  if zeros == 0 and digits[0] >= '5' {
+    return enclose_digits(digits_from_one(digits), 0).complement()
+  }
+
+  enclose_digits(digits, zeros)
+}
+
+fn parse_exponent(text: Str) -> Int fails Invalid {
+  (is_negative, digits) = split_sign(text)
+  if not is_digits(digits) { fail :not_a_number }
+
+  size = if digits.to_int() is some(n) and n < farthest_exponent { n } else { farthest_exponent }
+  if is_negative { -size } else { size }
+}
+
+fn split_sign(text: Str) -> (Bool, Str) {
+  if text.strip_prefix("-") is some(rest) { (true, rest) } else { (false, text.trim_prefix("+")) }
+}
+
+fn is_digits(text: Str) -> Bool {
+  not text.is_empty() and text.bytes.all(byte => byte.is_digit())
+}
+
+// Returns the digits of 1 - 0.digits, given that the last one isn't 0.
+fn digits_from_one(digits: Str) -> Text {
+  var rest = ""
+  for at, digit in digits.bytes {
+    from = if at == digits.size - 1 { 10 } else { 9 }
+    rest.add_int(from - Int(digit - '0'))
+  }
+
+  rest
+}
+
+// Encloses 0.digits / 10^zeros, given that it's at most a half and that its last digit isn't 0.
+fn enclose_digits(digits: Str, zeros: Int) -> Bounds {
+  start = digits.bytes.skip(0, "0")
+  end = min(start + digits_in_word, digits.size)
+  least = digits.slice(start, end)?.to_u64() else panic("up to 19 digits fit in a word")
+  most = least + u64(end < digits.size)
+  enclosing(
+    Magnitude.of(least).over(magnitude.power_of_ten(zeros + end, :up), :down),
+    Magnitude.of(most).over(magnitude.power_of_ten(zeros + end, :down), :up),
+  )
+}

@@ -1,0 +1,96 @@
+import random
+import ../exact
+import ../probability { Bounds, certain, impossible, parse, ratio }
+
+test "each way to write a quarter is read exactly" {
+  text = each(
+    "0.25",
+    ".25",
+    "+0.25",
+    " 0.25\n",
+    "00.2500",
+    "25e-2",
+    "25.E-2",
+    "0.0025e+2",
+    "1 - 0.75",
+    "1-75e-2",
+  )
+  expect parse(text) == ratio(1, 4)
+}
+
+test "the ends and the middle are exact" {
+  expect parse(each("0", "-0.0", "0e99999999999999999999", "1 - 1")) == impossible()
+  expect parse(each("1", "1.000", "10e-1", "0.01e2", "1 - 0")) == certain()
+  expect parse(each("0.5", "1 - 0.5")) == ratio(1, 2)
+}
+
+test "what isn't a decimal is refused" {
+  text = each(
+    "",
+    ".",
+    "e5",
+    "1e",
+    "1e-",
+    "1e--5",
+    "1e-5e1",
+    "1e1E1",
+    "0.1.2",
+    "0,5",
+    "0. 5",
+    "nan",
+    "5%",
+    "--0",
+    "1 -",
+    "1 - 1 - 0",
+    "½",
+  )
+  expect parse(text) fails :not_a_number
+}
+
+test "what isn't between 0 and 1 is refused" {
+  text = each(
+    "2",
+    "10",
+    "1.0000000000000000000000000001",
+    "0.2e1",
+    "-1e-400",
+    "1 - 2",
+    "1 - -0.1",
+    "1e99999999999999999999",
+  )
+  expect parse(text) fails :out_of_range
+}
+
+test "no text makes it panic" (text: Text) {
+  _ = parse(text) catch _ { return }
+}
+
+// The error in 10^n grows with n, and 400 places cost about five bits.
+test "a decimal of any length is enclosed tightly" (seed: u64) {
+  var rng = random.new(seed)
+  var digits = ["0", "9", "4"][rng.below(3)].repeat(rng.between(0, [1, 30, 300][rng.below(3)]))
+  for _ in 0..rng.between(1, 45) { digits.add_int(rng.below(10)) }
+
+  shift = if rng.chance(0.5) { 0 } else { rng.between(1, 50) }
+  truth = exact.decimal(digits, places: digits.size + shift)
+  for text in ["0.{digits}e-{shift}", "{digits}e-{digits.size + shift}"] {
+    exact.expect_tight(parse(text), truth, truth, bits: 57)
+    expect parse("1 - {text}") == parse(text).complement()
+  }
+}
+
+test "a long run of nines keeps its risk" {
+  expect parse("0." + "9".repeat(400)) == parse("1e-400").complement()
+}
+
+test "a number just beside a half is enclosed" {
+  digits = each("4" + "9".repeat(30), "5" + "0".repeat(29) + "1")
+  truth = exact.decimal(digits, places: 31)
+  exact.expect_tight(parse("0.{digits}"), truth, truth, bits: 60)
+}
+
+test "a number that's too small to hold is still possible" {
+  smallest = ratio(1, 2).every_time_in(1 << 61)
+  text = each("1e-700000000000000000", "1e-9223372036854775807", "1e-99999999999999999999999")
+  expect parse(text) == impossible().spanning(smallest)
+}
