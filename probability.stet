@@ -5,7 +5,7 @@
 
 pub module
 
-part several, floats, reading
+part several, floats, reading, writing
 
 import ./magnitude { Magnitude }
 import ./point

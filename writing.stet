@@ -1,0 +1,61 @@
+// Writes bounds as decimal text that still encloses the true chance.
+part of probability
+
+import ./magnitude { Direction }
+
+// A count of significant digits. A 64-bit fraction has little to say past 17.
+pub type Digits = Int where 1 <= it <= 17
+
+// log10(2) * 2^64, rounded down.
+const log10_of_two: u64 = 0x4d10_4d42_7de7_fbcc
+
+// With more zeros than this after the point, a number is easier to read with an exponent.
+const most_plain_zeros = 2
+
+// Shows bounds as in "[0.333333, 0.333334]" or "[1 - 3.33334e-20, 1 - 3.33333e-20]".
+pub Bounds is Shown {
+  fn text(self) -> Text {
+    (lower, upper) = @to_decimals()
+    "[{lower}, {upper}]"
+  }
+}
+
+// Returns the lower bound rounded down and the upper one rounded up, in forms that `parse` reads.
+// Above a half, it's the complement that has this many significant digits.
+pub fn Bounds.to_decimals(self, digits: Digits = 6) -> (Text, Text) {
+  (decimal_text(@lower, digits, :down), decimal_text(@upper, digits, :up))
+}
+
+fn decimal_text(chance: Probability, count: Digits, direction: Direction) -> Text {
+  is_likely = chance.is_likely()
+  if chance.tail().is_zero() {
+    return if is_likely { "1" } else { "0" }
+  }
+
+  (digits, zeros) =
+    leading_digits(chance.tail(), count, if is_likely { direction.opposite() } else { direction })
+  if zeros <= most_plain_zeros {
+    plain = "0".repeat(zeros) + digits
+    return "0." + if is_likely { digits_from_one(plain) } else { plain }
+  }
+
+  var number = digits
+  if number.size > 1 { number.insert(1, ".") }
+  if is_likely { "1 - {number}e-{zeros + 1}" } else { "{number}e-{zeros + 1}" }
+}
+
+// Rounds a tail that isn't 0 to 0.digits / 10^zeros. The digits don't begin or end with 0.
+fn leading_digits(tail: Magnitude, count: Digits, direction: Direction) -> (Text, Int) {
+  // This power of ten takes the tail to between 7e16 and 3e18, which fits in a word.
+  var places = 18 + Int(u64(1 - tail.exponent).mul_high(log10_of_two))
+  scaled = tail.times(magnitude.power_of_ten(places, direction), direction)
+
+  var whole = scaled.in_units_of(0, direction)
+  while whole >= u64(10).pow(count) {
+    whole = if direction is :up { whole.ceil_div(10) } else { whole / 10 }
+    places -= 1
+  }
+
+  digits = "{whole}"
+  (digits.trim_chars("0"), places - digits.size)
+}
