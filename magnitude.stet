@@ -51,6 +51,7 @@ internal fn Magnitude.is_below(self, other: Magnitude) -> Bool {
 }
 
 internal inline fn Magnitude.times(self, other: Magnitude, direction: Direction) -> Magnitude {
+  claim if direction is :up { result.is_zero() == (@is_zero() or other.is_zero()) }
   claim if not one.is_below(other) { not @is_below(result) }
   claim if not one.is_below(self) { not other.is_below(result) }
 

@@ -38,12 +38,21 @@ pub fn Probability.from_words(head: u64, fraction: u64) -> Probability? {
   if are_valid_words(head, fraction) { Probability { head, fraction } } else { none }
 }
 
+// Rounded up to a whole number, a probability is 1 if it's possible. Rounded down, if it's certain.
+internal spec fn Probability.rounds_to_one(self, direction: Direction) -> Bool {
+  if direction is :up { self != Probability.zero() } else { self == Probability.one() }
+}
+
 // The product of two probabilities, rounded in this direction.
 internal inline fn Probability.times(
   self,
   other: Probability,
   direction: Direction,
 ) -> Probability {
+  claim result.rounds_to_one(direction)
+    == (@rounds_to_one(direction) and other.rounds_to_one(direction))
+  claim not @is_below(result) and not other.is_below(result)
+
   if not (@is_likely() and other.is_likely()) {
     product = @chance(direction).times(other.chance(direction), direction)
     return Probability.of_tail(product, is_likely: false)
@@ -68,6 +77,12 @@ internal inline fn Probability.blend(
   if_not: Probability,
   direction: Direction,
 ) -> Probability {
+  claim if if_so.rounds_to_one(direction) == if_not.rounds_to_one(direction) {
+    result.rounds_to_one(direction) == if_not.rounds_to_one(direction)
+  } else if if_so.rounds_to_one(direction) {
+    result.rounds_to_one(direction) == @rounds_to_one(direction)
+  }
+
   (rare, usual) = if @is_likely() { (if_not, if_so) } else { (if_so, if_not) }
 
   // Blending the complements gives the complement. The usual case has at least half of the weight,

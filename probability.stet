@@ -41,6 +41,11 @@ pub fn certain() -> Bounds { Bounds.exactly(Probability.one()) }
 
 // The chance of `count` in `total`, such as 1 in 10,000.
 pub fn ratio(count: Int, total: Int) -> Bounds fails Invalid {
+  claim succeeds == (0 <= count <= total and total > 0)
+  claim if succeeds {
+    result.is_impossible() == (count == 0) and result.is_certain() == (count == total)
+  }
+
   if total == 0 { fail :not_a_number }
   if not (0 <= count <= total) { fail :out_of_range }
 
@@ -73,6 +78,11 @@ pub fn Bounds.complement(self) -> Bounds {
 
 // The chance that two independent events both happen.
 pub fn Bounds.both(self, other: Bounds) -> Bounds {
+  claim result.is_impossible() == (@is_impossible() or other.is_impossible())
+  claim result.is_certain() == (@is_certain() and other.is_certain())
+
+  // Adding a safeguard never makes the reported risk worse, even by a rounding error.
+  claim not @upper.is_below(result.upper) and not other.upper.is_below(result.upper)
   claim never allocates
 
   Bounds { lower: @lower.times(other.lower, :down), upper: @upper.times(other.upper, :up) }
@@ -80,6 +90,11 @@ pub fn Bounds.both(self, other: Bounds) -> Bounds {
 
 // The chance that at least one of two independent events happens.
 pub fn Bounds.either(self, other: Bounds) -> Bounds {
+  claim result.is_impossible() == (@is_impossible() and other.is_impossible())
+  claim result.is_certain() == (@is_certain() or other.is_certain())
+
+  // Adding another way to fail never makes the reported risk better.
+  claim not result.upper.is_below(@upper) and not result.upper.is_below(other.upper)
   claim never allocates
 
   @complement().both(other.complement()).complement()
@@ -88,6 +103,8 @@ pub fn Bounds.either(self, other: Bounds) -> Bounds {
 // The chance that the event happens in every one of this many independent years, or other trials.
 // That's certain if there are none.
 pub fn Bounds.every_time_in(self, years: Count) -> Bounds {
+  claim result.is_impossible() == (years > 0 and @is_impossible())
+  claim result.is_certain() == (years == 0 or @is_certain())
   claim never allocates
 
   if years == 0 { return certain() }
@@ -95,6 +112,8 @@ pub fn Bounds.every_time_in(self, years: Count) -> Bounds {
   // Square and multiply, so there's a step for each bit of the count and not for each year.
   var total = self
   for bit in reverse 0..u64(years).bit_width() - 1 {
+    invariant total.is_impossible() == @is_impossible() and total.is_certain() == @is_certain()
+
     total = total.both(total)
     if ((years >> bit) & 1) == 1 { total = total.both(self) }
   }
@@ -104,6 +123,8 @@ pub fn Bounds.every_time_in(self, years: Count) -> Bounds {
 
 // The chance that the event happens at least once in this many independent years, or other trials.
 pub fn Bounds.at_least_once_in(self, years: Count) -> Bounds {
+  claim result.is_impossible() == (years == 0 or @is_impossible())
+  claim result.is_certain() == (years > 0 and @is_certain())
   claim never allocates
 
   @complement().every_time_in(years).complement()

@@ -24,6 +24,7 @@ pub NeedsScratch is Shown {
 pub fn at_least(needed: Count, events: [Bounds]) -> Bounds fails NeedsScratch {
   claim never allocates
   claim fails == (scratch_size(needed, events.size) > stack_scratch_size)
+  claim if succeeds { knows_when_sure(result, needed, events) }
 
   if scratch_size(needed, events.size) <= small_scratch_size {
     var scratch = [Probability.zero(); small_scratch_size]
@@ -40,6 +41,7 @@ pub fn at_least_using(needed: Count, events: [Bounds], edit scratch: [Probabilit
     fails NeedsScratch {
   claim never allocates
   claim fails == (scratch.size < scratch_size(needed, events.size))
+  claim if succeeds { knows_when_sure(result, needed, events) }
 
   if needed == 0 { return certain() }
   if needed > events.size { return impossible() }
@@ -48,11 +50,13 @@ pub fn at_least_using(needed: Count, events: [Bounds], edit scratch: [Probabilit
   if scratch.size < size { fail NeedsScratch { size } }
 
   // If most of the events are needed, it takes less space to count the few that don't happen.
-  if size < needed {
-    tally_bounds(events, event => event.complement(), edit scratch[..size]).complement()
-  } else {
-    tally_bounds(events, event => event, edit scratch[..size])
-  }
+  counts_misses = size < needed
+
+  // The answer only grows with each event's chance, so each of its bounds comes from theirs alone.
+  lower = tally(events, counts_misses, :down, edit scratch[..size])
+  upper = tally(events, counts_misses, :up, edit scratch[..size])
+  proof rounded_totals_count_sure_events(events)
+  if counts_misses { Bounds { lower, upper }.complement() } else { Bounds { lower, upper } }
 }
 
 // How many probabilities of working space it takes to ask for `needed` of this many events.
@@ -60,38 +64,47 @@ pub fn scratch_size(needed: Count, event_count: Size) -> Size {
   if needed > event_count { 0 } else { min(needed, event_count - needed + 1) }
 }
 
-// The answer only grows with each event's chance, so each of its bounds comes from theirs alone.
-inline fn tally_bounds(
-  events: [Bounds],
-  counted: fn(Bounds) -> Bounds,
-  edit reached: [Probability],
-) -> Bounds {
-  require 1 <= reached.size <= events.size
-
-  lower = tally(events, event => counted(event).lower, edit reached, :down)
-  upper = tally(events, event => counted(event).upper, edit reached, :up)
-  Bounds { lower, upper }
+// The answer is impossible exactly if too few events are possible, and is certain exactly if enough
+// of them are certain.
+spec fn knows_when_sure(answer: Bounds, needed: Int, events: [Bounds]) -> Bool {
+  answer.is_impossible() == (events.count(event => not event.is_impossible()) < needed)
+    and answer.is_certain() == (events.count(event => event.is_certain()) >= needed)
 }
 
-// Returns the chance that at least `reached.size` of the events happen. As it goes, reached[j] is
-// the chance that more than j of the events so far have happened.
+// Bounds the chance that at least `reached.size` of the events happen, or that at least that many
+// miss. As it goes, reached[j] is the chance that more than j of the events so far have done so.
 inline fn tally(
   events: [Bounds],
-  chance_of: fn(Bounds) -> Probability,
-  edit reached: [Probability],
+  counts_misses: Bool,
   direction: Direction,
+  edit reached: [Probability],
 ) -> Probability {
   require 1 <= reached.size <= events.size
+
+  claim result.rounds_to_one(direction)
+    == (rounded_total(events, counts_misses, direction) >= reached.size)
 
   reached.fill(Probability.zero())
   spare = events.size - reached.size
   for at, event in events {
-    chance = chance_of(event)
+    invariant every k in max(at - spare - 1, 0)..reached.size {
+      reached[k].rounds_to_one(direction)
+        == (k < rounded_total(events[..at], counts_misses, direction))
+    }
+
+    chance = counted_chance(event, counts_misses, direction)
+    spec so_far = rounded_total(events[..at], counts_misses, direction)
+    spec with_this = so_far + Int(chance.rounds_to_one(direction))
+    prove with_this == rounded_total(events[..at + 1], counts_misses, direction)
 
     // A lower count can't catch up with the events that are left, and a higher one is still 0.
     first = max(at - spare, 0)
     var one_fewer = if first == 0 { Probability.one() } else { reached[first - 1] }
     for j in first..min(at + 1, reached.size) {
+      invariant one_fewer.rounds_to_one(direction) == (j <= so_far)
+      invariant every k in first..j { reached[k].rounds_to_one(direction) == (k < with_this) }
+      invariant every k in j..reached.size { reached[k].rounds_to_one(direction) == (k < so_far) }
+
       before = reached[j]
       reached[j] = chance.blend(one_fewer, before, direction)
       one_fewer = before
@@ -99,4 +112,30 @@ inline fn tally(
   }
 
   reached[reached.size - 1]
+}
+
+inline fn counted_chance(event: Bounds, counts_misses: Bool, direction: Direction) -> Probability {
+  counted = if counts_misses { event.complement() } else { event }
+  if direction is :up { counted.upper } else { counted.lower }
+}
+
+// The sum of the counted chances, with each rounded to 0 or 1.
+spec fn rounded_total(events: [Bounds], counts_misses: Bool, direction: Direction) -> Int {
+  events.count(event => counted_chance(event, counts_misses, direction).rounds_to_one(direction))
+}
+
+proof fn rounded_totals_count_sure_events(events: [Bounds]) {
+  spec possible_count = events.count(event => not event.is_impossible())
+  spec certain_count = events.count(event => event.is_certain())
+  claim rounded_total(events, false, :up) == possible_count
+  claim rounded_total(events, false, :down) == certain_count
+  claim rounded_total(events, true, :up) == events.size - certain_count
+  claim rounded_total(events, true, :down) == events.size - possible_count
+
+  prove every event in events {
+    counted_chance(event, true, :down).rounds_to_one(:down) == event.is_impossible()
+      and counted_chance(event, true, :up).rounds_to_one(:up) == not event.is_certain()
+  }
+
+  if not events.is_empty() { rounded_totals_count_sure_events(events[..events.size - 1]) }
 }
