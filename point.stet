@@ -83,11 +83,15 @@ internal inline fn Probability.blend(
     result.rounds_to_one(direction) == @rounds_to_one(direction)
   }
 
+  claim never panics
+
   (rare, usual) = if @is_likely() { (if_not, if_so) } else { (if_so, if_not) }
 
   // Blending the complements gives the complement. The usual case has at least half of the weight,
   // so on its smaller side the sum is at most 3/4, and can be taken from 1 without canceling.
   if usual.is_likely() {
+    prove @tail().exponent <= 0 and rare.complement().tail().exponent <= 0
+    prove rare.complement().chance(direction.opposite()).exponent <= 1
     weighted_sum(@tail(), rare.complement(), usual.tail(), direction.opposite()).complement()
   } else {
     weighted_sum(@tail(), rare, usual.tail(), direction)
@@ -103,8 +107,13 @@ inline fn weighted_sum(
 ) -> Probability {
   proved require not magnitude.half.is_below(weight) and not magnitude.half.is_below(usual)
 
+  claim never panics
+
+  prove rare.chance(direction).exponent <= 1 and weight.from_one(direction).exponent <= 1
+  prove weight.exponent <= 0 and usual.exponent <= 0
   rare_part = weight.times(rare.chance(direction), direction)
   usual_part = weight.from_one(direction).times(usual, direction)
+  prove rare_part.exponent <= 0 and usual_part.exponent <= 0
   Probability.of(rare_part.plus(usual_part, direction))
 }
 
@@ -124,6 +133,8 @@ internal fn Probability.tail(self) -> Magnitude { Magnitude(exponent_in(@head), 
 // Returns the chance itself. Near 1 that loses the tail's digits, so it's only fit to be a factor
 // or a term in a sum, and mustn't be subtracted from anything.
 internal inline fn Probability.chance(self, direction: Direction) -> Magnitude {
+  claim not magnitude.one.is_below(result)
+
   if @is_likely() { @tail().from_one(direction) } else { @tail() }
 }
 

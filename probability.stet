@@ -84,6 +84,8 @@ pub fn Bounds.both(self, other: Bounds) -> Bounds {
   // Adding a safeguard never makes the reported risk worse, even by a rounding error.
   claim not @upper.is_below(result.upper) and not other.upper.is_below(result.upper)
   claim never allocates
+  claim never panics
+  claim terminates
 
   Bounds { lower: @lower.times(other.lower, :down), upper: @upper.times(other.upper, :up) }
 }
@@ -96,6 +98,8 @@ pub fn Bounds.either(self, other: Bounds) -> Bounds {
   // Adding another way to fail never makes the reported risk better.
   claim not result.upper.is_below(@upper) and not result.upper.is_below(other.upper)
   claim never allocates
+  claim never panics
+  claim terminates
 
   @complement().both(other.complement()).complement()
 }
@@ -106,6 +110,8 @@ pub fn Bounds.every_time_in(self, years: Count) -> Bounds {
   claim result.is_impossible() == (years > 0 and @is_impossible())
   claim result.is_certain() == (years == 0 or @is_certain())
   claim never allocates
+  claim never panics
+  claim terminates
 
   if years == 0 { return certain() }
 
@@ -126,6 +132,8 @@ pub fn Bounds.at_least_once_in(self, years: Count) -> Bounds {
   claim result.is_impossible() == (years == 0 or @is_impossible())
   claim result.is_certain() == (years > 0 and @is_certain())
   claim never allocates
+  claim never panics
+  claim terminates
 
   @complement().every_time_in(years).complement()
 }
@@ -134,6 +142,8 @@ pub fn Bounds.at_least_once_in(self, years: Count) -> Bounds {
 // one value, they aren't ranked.
 pub fn Bounds.rank(self, other: Bounds) -> Ranking {
   claim never allocates
+  claim never panics
+  claim terminates
 
   if @upper.is_below(other.lower) { return :less_likely }
   if other.upper.is_below(@lower) { return :more_likely }

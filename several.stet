@@ -23,6 +23,8 @@ pub NeedsScratch is Shown {
 // It fails if `scratch_size` is over `stack_scratch_size`, which takes more than 2,048 events.
 pub fn at_least(needed: Count, events: [Bounds]) -> Bounds fails NeedsScratch {
   claim never allocates
+  claim never panics
+  claim terminates
   claim fails == (scratch_size(needed, events.size) > stack_scratch_size)
   claim if succeeds { knows_when_sure(result, needed, events) }
 
@@ -40,6 +42,8 @@ pub fn at_least(needed: Count, events: [Bounds]) -> Bounds fails NeedsScratch {
 pub fn at_least_using(needed: Count, events: [Bounds], edit scratch: [Probability]) -> Bounds
     fails NeedsScratch {
   claim never allocates
+  claim never panics
+  claim terminates
   claim fails == (scratch.size < scratch_size(needed, events.size))
   claim if succeeds { knows_when_sure(result, needed, events) }
 
