@@ -18,6 +18,9 @@ pub fn Probability.one() -> Probability { Probability.of_tail(magnitude.zero, is
 
 // Returns 1 minus this probability, exactly.
 pub fn Probability.complement(self) -> Probability {
+  claim (result == Probability.zero()) == (self == Probability.one())
+  claim (result == Probability.one()) == (self == Probability.zero())
+
   if @tail() == magnitude.half { return self }
   Probability { head: @head ^ top_bit, fraction: @fraction }
 }
@@ -90,30 +93,31 @@ internal inline fn Probability.blend(
   // Blending the complements gives the complement. The usual case has at least half of the weight,
   // so on its smaller side the sum is at most 3/4, and can be taken from 1 without canceling.
   if usual.is_likely() {
-    prove @tail().exponent <= 0 and rare.complement().tail().exponent <= 0
-    prove rare.complement().chance(direction.opposite()).exponent <= 1
-    weighted_sum(@tail(), rare.complement(), usual.tail(), direction.opposite()).complement()
+    reversed = direction.opposite()
+    weighted_sum(@tail(), rare.complement().chance(reversed), usual.tail(), reversed).complement()
   } else {
-    weighted_sum(@tail(), rare, usual.tail(), direction)
+    weighted_sum(@tail(), rare.chance(direction), usual.tail(), direction)
   }
 }
 
 // Returns weight * rare + (1 - weight) * usual.
 inline fn weighted_sum(
   weight: Magnitude,
-  rare: Probability,
+  rare: Magnitude,
   usual: Magnitude,
   direction: Direction,
 ) -> Probability {
   proved require not magnitude.half.is_below(weight) and not magnitude.half.is_below(usual)
+  proved require not magnitude.one.is_below(rare)
 
-  claim never panics
+  claim if direction is :up {
+    (result == Probability.zero()) == (usual.is_zero() and (weight.is_zero() or rare.is_zero()))
+  } else if usual.is_below(magnitude.half) {
+    result != Probability.one()
+  }
 
-  prove rare.chance(direction).exponent <= 1 and weight.from_one(direction).exponent <= 1
-  prove weight.exponent <= 0 and usual.exponent <= 0
-  rare_part = weight.times(rare.chance(direction), direction)
+  rare_part = weight.times(rare, direction)
   usual_part = weight.from_one(direction).times(usual, direction)
-  prove rare_part.exponent <= 0 and usual_part.exponent <= 0
   Probability.of(rare_part.plus(usual_part, direction))
 }
 
@@ -134,6 +138,7 @@ internal fn Probability.tail(self) -> Magnitude { Magnitude(exponent_in(@head), 
 // or a term in a sum, and mustn't be subtracted from anything.
 internal inline fn Probability.chance(self, direction: Direction) -> Magnitude {
   claim not magnitude.one.is_below(result)
+  claim result.is_zero() == (self == Probability.zero())
 
   if @is_likely() { @tail().from_one(direction) } else { @tail() }
 }
