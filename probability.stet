@@ -118,8 +118,6 @@ pub fn Bounds.every_time_in(self, years: Count) -> Bounds {
   // Square and multiply, so there's a step for each bit of the count and not for each year.
   var total = self
   for bit in reverse 0..u64(years).bit_width() - 1 {
-    invariant total.is_impossible() == @is_impossible() and total.is_certain() == @is_certain()
-
     total = total.both(total)
     if ((years >> bit) & 1) == 1 { total = total.both(self) }
   }

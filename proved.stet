@@ -91,7 +91,4 @@ proof fn lower_exponent_is_less(a: Int, m: Int, b: Int, n: Int) {
   require 0 <= a < 1 << 64, b >= 1 << 63, 0 <= m < n
 
   claim a * power_of_two(m) < b * power_of_two(n)
-
-  shift_of_sum(m + 1, n - m - 1)
-  shift_of_sum(m, 1)
 }

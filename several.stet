@@ -99,7 +99,6 @@ inline fn tally(
     chance = counted_chance(event, counts_misses, direction)
     spec so_far = rounded_total(events[..at], counts_misses, direction)
     spec with_this = so_far + Int(chance.rounds_to_one(direction))
-    prove with_this == rounded_total(events[..at + 1], counts_misses, direction)
 
     // A lower count can't catch up with the events that are left, and a higher one is still 0.
     first = max(at - spare, 0)
@@ -107,6 +106,8 @@ inline fn tally(
     for j in first..min(at + 1, reached.size) {
       invariant one_fewer.rounds_to_one(direction) == (j <= so_far)
       invariant every k in first..j { reached[k].rounds_to_one(direction) == (k < with_this) }
+
+      // The counts that are still to come don't include this event yet.
       invariant every k in j..reached.size { reached[k].rounds_to_one(direction) == (k < so_far) }
 
       before = reached[j]
@@ -135,11 +136,6 @@ proof fn rounded_totals_count_sure_events(events: [Bounds]) {
   claim rounded_total(events, false, :down) == certain_count
   claim rounded_total(events, true, :up) == events.size - certain_count
   claim rounded_total(events, true, :down) == events.size - possible_count
-
-  prove every event in events {
-    counted_chance(event, true, :down).rounds_to_one(:down) == event.is_impossible()
-      and counted_chance(event, true, :up).rounds_to_one(:up) == not event.is_certain()
-  }
 
   if not events.is_empty() { rounded_totals_count_sure_events(events[..events.size - 1]) }
 }
