@@ -73,7 +73,7 @@ These are from bench/main.stet, on one core of a busy Xeon server, for both boun
 - Combining and ranking never allocate, never panic and always end.
 
 ## What's only tested
-- **That the bounds enclose the true chance,** and are tight. Each operation is compared with exact fractions on random inputs, with exponents down to -1200, and on chosen cases beyond that.
+- **That the bounds enclose the true chance,** and are tight. Each operation is compared with exact fractions on random inputs, with exponents down to about -1200, and on chosen cases beyond that.
 - Reading and writing decimals and floats, including that a possible event stays possible through them. Decimal text is the only part that allocates.
 
 `parse` and `ratio` also check on every call that their bounds are in order and no more than 1.

@@ -47,3 +47,15 @@ test "words that no probability has are refused" {
   expect Probability.from_words(5, 0) is none
   expect Probability.from_words(0, top_bit) is none
 }
+
+// In a whole at_least, the slack from other steps can hide one that's rounded the wrong way.
+test "a single blend is rounded in the direction that's asked for" (seed: u64) {
+  var rng = random.new(seed)
+  for _ in 0..50 {
+    (p, a, b) = (samples.point(edit rng), samples.point(edit rng), samples.point(edit rng))
+    truth = exact.of(p).times(exact.of(a)).plus(exact.of(p).complement().times(exact.of(b)))
+    (below, above) = (p.blend(a, b, :down), p.blend(a, b, :up))
+    expect exact.of(below).is_at_most(truth) and truth.is_at_most(exact.of(above))
+    expect truth.agrees_with(below, bits: 59) and truth.agrees_with(above, bits: 59)
+  }
+}

@@ -58,3 +58,12 @@ test "writing and reading never loses the bounds, at any exponent" (seed: u64) {
     and not parse(upper).upper.is_below(bounds.upper)
   expect (upper == "0") == bounds.is_impossible()
 }
+
+// Only here is the error in the power of ten large enough to reach the digits that are written.
+test "all 17 digits are rounded outward when the exponent is large" (seed: u64) {
+  var rng = random.new(seed)
+  bounds = samples.bounds(edit rng).both(ratio(1, 2).every_time_in(rng.between(1000, 10_000)))
+  (lower, upper) = bounds.to_decimals(17)
+  expect value_of(lower).is_at_most(exact.of(bounds.lower))
+  expect exact.of(bounds.upper).is_at_most(value_of(upper))
+}
