@@ -37,7 +37,7 @@ An event's chance is a `Bounds`. **Events are always taken to be independent,** 
 | `a.is_impossible()`, `a.is_certain()` | Whether the upper bound is 0, or the lower bound is 1 |
 | `"{a}"`, `a.to_decimals(digits)`, `a.to_floats()` | The bounds, rounded outward |
 
-`parse`, `ratio` and `from_float` fail with `Invalid` unless they're given a number from 0 to 1.
+`parse`, `ratio` and `from_float` fail with `Invalid` unless they're given a number from 0 to 1. Only reading and writing text allocates.
 
 `at_least` works on the stack. That's enough for any question about 2,048 events, and for any number of events if at most 1,024 are needed, or fewer than 1,024 can be spared. Past that it fails with `NeedsScratch`. Make a `List.filled(scratch_size(needed, events.size), Probability.zero())` once, and lend it to `at_least_using(needed, events, edit scratch)`.
 
@@ -74,6 +74,6 @@ These are from bench/main.stet, on one core of a busy Xeon server, for both boun
 
 ## What's only tested
 - **That the bounds enclose the true chance,** and are tight. Each operation is compared with exact fractions on random inputs, with exponents down to about -1200, and on chosen cases beyond that.
-- Reading and writing decimals and floats, including that a possible event stays possible through them. Decimal text is the only part that allocates.
+- Reading and writing decimals and floats, including that a possible event stays possible through them.
 
 `parse` and `ratio` also check on every call that their bounds are in order and no more than 1.

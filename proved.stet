@@ -66,6 +66,17 @@ pub proof fn ranks_only_without_overlap(a: Bounds, b: Bounds, scale: Int) {
   compares_by_value(b.upper, a.lower, scale)
 }
 
+// The operations' claims use these two methods, so this says what they mean.
+pub proof fn sure_events_have_sure_values(event: Bounds, scale: Int) {
+  require scale >= finest_scale
+
+  claim event.is_impossible() == (units(event.upper, scale) == 0)
+  claim event.is_certain() == (units(event.lower, scale) == units_in_one(scale))
+
+  stores_the_smaller_side(event.lower, scale)
+  stores_the_smaller_side(event.upper, scale)
+}
+
 pub proof fn compares_by_value(a: Probability, b: Probability, scale: Int) {
   require scale >= finest_scale
 
