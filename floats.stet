@@ -7,6 +7,10 @@ const implied_bit: u64 = 1 << 52
 // The chance that this float stands for, exactly. A float has already lost the digits of a chance
 // that's close to 1, so pass the risk and take the complement, or use `parse`.
 pub fn from_float(chance: F64) -> Bounds fails Invalid {
+  claim never allocates
+  claim never panics
+  claim terminates
+
   if chance.is_nan() { fail :not_a_number }
 
   // Floats that aren't negative are in the same order as their bits. -0.0 counts as 0.
@@ -25,6 +29,8 @@ pub fn from_float(chance: F64) -> Bounds fails Invalid {
 // event's upper float is never 0.0, and an unsure one's lower float is never 1.0.
 pub fn Bounds.to_floats(self) -> (F64, F64) {
   claim never allocates
+  claim never panics
+  claim terminates
 
   (@lower.chance(:down).to_float(:down), @upper.chance(:up).to_float(:up))
 }

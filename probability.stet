@@ -46,6 +46,9 @@ pub fn ratio(count: Int, total: Int) -> Bounds fails Invalid {
     result.is_impossible() == (count == 0) and result.is_certain() == (count == total)
   }
 
+  claim never allocates
+  claim terminates
+
   if total == 0 { fail :not_a_number }
   if not (0 <= count <= total) { fail :out_of_range }
 
@@ -59,6 +62,14 @@ pub fn ratio(count: Int, total: Int) -> Bounds fails Invalid {
 // Returns the narrowest bounds that cover both of these, for a chance that's only known to lie
 // between two estimates.
 pub fn Bounds.spanning(self, other: Bounds) -> Bounds {
+  claim not @lower.is_below(result.lower) and not other.lower.is_below(result.lower)
+  claim not result.upper.is_below(@upper) and not result.upper.is_below(other.upper)
+  claim result.lower == @lower or result.lower == other.lower
+  claim result.upper == @upper or result.upper == other.upper
+  claim never allocates
+  claim never panics
+  claim terminates
+
   Bounds {
     lower: if other.lower.is_below(@lower) { other.lower } else { @lower },
     upper: if @upper.is_below(other.upper) { other.upper } else { @upper },
@@ -73,6 +84,10 @@ pub fn Bounds.is_certain(self) -> Bool { @lower == Probability.one() }
 
 // The chance that the event doesn't happen. Nothing is rounded.
 pub fn Bounds.complement(self) -> Bounds {
+  claim never allocates
+  claim never panics
+  claim terminates
+
   Bounds { lower: @upper.complement(), upper: @lower.complement() }
 }
 
