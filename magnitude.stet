@@ -2,6 +2,10 @@
 // far wider than an F64's. Each operation gives the nearest number in the direction that it's asked
 // for, so a result that can be held exactly is exact.
 
+part proofs/magnitude
+
+import ./fraction { Fraction, binary, quotient, whole }
+
 pub type Direction = down | up
 
 pub fn Direction.opposite(self) -> Direction {
@@ -43,6 +47,8 @@ internal fn Magnitude.of(n: u64) -> Magnitude {
   shift = n.leading_zeros()
   Magnitude { exponent: 64 - shift, fraction: n <<% shift }
 }
+
+internal spec fn Magnitude.value(self) -> Fraction { binary(@fraction, @exponent - 64) }
 
 internal fn Magnitude.is_zero(self) -> Bool { @fraction == 0 }
 

@@ -1,4 +1,8 @@
 // A single probability in two words. Only this module knows how the words are laid out.
+
+part proofs/point
+
+import ./fraction { Fraction, binary, quotient, whole }
 import ./magnitude { Direction, Magnitude, top_bit, zero_exponent }
 
 // An exact number from 0 to 1. What's stored is its *tail*, which is the smaller of the chance and
@@ -11,6 +15,16 @@ pub type Probability { head: u64, fraction: u64 }
   claim are_valid_words(@head, @fraction)
 
 pub Probability is Equal
+
+// The number that the two words stand for.
+internal spec fn Probability.value(self) -> Fraction {
+  opaque
+  if @head >= 1 << 63 { @stored_value().complement() } else { @stored_value() }
+}
+
+internal spec fn Probability.stored_value(self) -> Fraction {
+  binary(@fraction, @head % (1 << 63) - (1 << 61) - 64)
+}
 
 pub fn Probability.zero() -> Probability { Probability.of_tail(magnitude.zero, is_likely: false) }
 

@@ -1,0 +1,54 @@
+// Exact fractions of any size, in which the claims say what a number is. None of this ever runs.
+
+part proofs/fraction
+
+// It's in lowest terms, so that == compares values.
+pub spec type Fraction { pub readonly numerator: Int, pub readonly denominator: Int }
+  claim @denominator > 0 and lowest_terms(@numerator, @denominator) == (@numerator, @denominator)
+
+// Returns n / d.
+pub spec fn quotient(n: Int, d: Int) -> Fraction {
+  opaque
+
+  require d > 0
+
+  (numerator, denominator) = lowest_terms(n, d)
+  lowest_terms_are_unique(n, d, numerator, denominator)
+  Fraction { numerator, denominator }
+}
+
+pub spec fn whole(n: Int) -> Fraction { quotient(n, 1) }
+
+// Returns n * 2^power.
+pub spec fn binary(n: Int, power: Int) -> Fraction {
+  opaque
+  quotient(n * pow2(power), pow2(-power))
+}
+
+pub spec fn Fraction.is_at_most(self, other: Fraction) -> Bool {
+  opaque
+  @numerator * other.denominator <= other.numerator * @denominator
+}
+
+pub spec fn Fraction.is_below(self, other: Fraction) -> Bool { not other.is_at_most(self) }
+
+pub spec fn Fraction.is_chance(self) -> Bool { whole(0).is_at_most(self) and @is_at_most(whole(1)) }
+
+pub spec fn Fraction.plus(self, other: Fraction) -> Fraction {
+  opaque
+  quotient(
+    @numerator * other.denominator + other.numerator * @denominator,
+    @denominator * other.denominator,
+  )
+}
+
+pub spec fn Fraction.times(self, other: Fraction) -> Fraction {
+  opaque
+  quotient(@numerator * other.numerator, @denominator * other.denominator)
+}
+
+// Returns 1 - self.
+pub spec fn Fraction.complement(self) -> Fraction {
+  opaque
+  quotient(@denominator - @numerator, @denominator)
+}

@@ -1,0 +1,194 @@
+// The laws of fractions, proved from those of whole numbers. The prover applies a lemma that has an
+// `about` line by itself.
+part of fraction
+
+// Euclid's algorithm.
+spec fn lowest_terms(n: Int, d: Int) -> (Int, Int) {
+  opaque
+
+  require d > 0
+  decreases d
+
+  claim result.1 > 0 and result.0 * d == n * result.1
+
+  (count, rest) = divide(n, d)
+  if rest == 0 { return (count, 1) }
+
+  (a, b) = lowest_terms(d, rest)
+  (count * a + b, a)
+}
+
+spec fn divide(n: Int, d: Int) -> (Int, Int) {
+  opaque
+
+  require d > 0
+
+  claim n == result.0 * d + result.1 and 0 <= result.1 < d
+
+  if n % d < 0 { (n / d - 1, n % d + d) } else { (n / d, n % d) }
+}
+
+proof fn lowest_terms_are_unique(n: Int, d: Int, m: Int, e: Int) {
+  require d > 0, e > 0, n * e == m * d
+  decreases d
+
+  claim lowest_terms(n, d) == lowest_terms(m, e)
+
+  (q, r) = divide(n, d)
+  (p, s) = divide(m, e)
+  prove (q - p) * (d * e) == s * d - r * e
+  prove 0 <= s * d < d * e and 0 <= r * e < d * e
+  prove q == p
+  if r > 0 { lowest_terms_are_unique(d, r, e, s) }
+  unfold lowest_terms(n, d)
+  unfold lowest_terms(m, e)
+}
+
+pub proof fn is_a_quotient(x: Fraction) { claim x == quotient(x.numerator, x.denominator) }
+
+pub proof fn quotients_compare(n: Int, d: Int, m: Int, e: Int) {
+  require d > 0, e > 0
+
+  about quotient(n, d).is_at_most(quotient(m, e))
+
+  claim quotient(n, d).is_at_most(quotient(m, e)) == (n * e <= m * d)
+
+  (x, y) = (quotient(n, d), quotient(m, e))
+  (a, b) = (x.numerator * y.denominator, y.numerator * x.denominator)
+  prove (a - b) * (d * e) == (n * e - m * d) * (x.denominator * y.denominator)
+  same_sign(a - b, d * e, n * e - m * d, x.denominator * y.denominator)
+}
+
+proof fn same_sign(a: Int, b: Int, c: Int, d: Int) {
+  require b > 0, d > 0, a * b == c * d
+
+  claim (a <= 0) == (c <= 0)
+}
+
+pub proof fn quotients_are_equal(n: Int, d: Int, m: Int, e: Int) {
+  require d > 0, e > 0, n * e == m * d
+
+  claim quotient(n, d) == quotient(m, e)
+
+  lowest_terms_are_unique(n, d, m, e)
+}
+
+pub proof fn quotients_multiply(n: Int, d: Int, m: Int, e: Int) {
+  require d > 0, e > 0
+
+  claim quotient(n, d).times(quotient(m, e)) == quotient(n * m, d * e)
+
+  (x, y) = (quotient(n, d), quotient(m, e))
+  quotients_are_equal(x.numerator * y.numerator, x.denominator * y.denominator, n * m, d * e)
+}
+
+pub proof fn quotients_add(n: Int, d: Int, m: Int, e: Int) {
+  require d > 0, e > 0
+
+  claim quotient(n, d).plus(quotient(m, e)) == quotient(n * e + m * d, d * e)
+
+  (x, y) = (quotient(n, d), quotient(m, e))
+  sum = x.numerator * y.denominator + y.numerator * x.denominator
+  quotients_are_equal(sum, x.denominator * y.denominator, n * e + m * d, d * e)
+}
+
+pub proof fn quotient_complement(n: Int, d: Int) {
+  require d > 0
+
+  claim quotient(n, d).complement() == quotient(d - n, d)
+
+  x = quotient(n, d)
+  quotients_are_equal(x.denominator - x.numerator, x.denominator, d - n, d)
+}
+
+pub proof fn order_is_total(x: Fraction, y: Fraction) {
+  about x.is_at_most(y)
+
+  claim x.is_at_most(y) or y.is_at_most(x)
+  claim (x.is_at_most(y) and y.is_at_most(x)) == (x == y)
+
+  if x.is_at_most(y) and y.is_at_most(x) {
+    lowest_terms_are_unique(x.numerator, x.denominator, y.numerator, y.denominator)
+  }
+}
+
+pub proof fn order_is_transitive(x: Fraction, y: Fraction, z: Fraction) {
+  about x.is_at_most(y), y.is_at_most(z)
+
+  claim if x.is_at_most(y) and y.is_at_most(z) { x.is_at_most(z) }
+}
+
+pub proof fn complement_undoes_itself(x: Fraction) {
+  about x.complement()
+
+  claim x.complement().complement() == x
+
+  is_a_quotient(x)
+  quotient_complement(x.numerator, x.denominator)
+  quotient_complement(x.denominator - x.numerator, x.denominator)
+}
+
+pub proof fn complement_reverses_order(x: Fraction, y: Fraction) {
+  claim y.complement().is_at_most(x.complement()) == x.is_at_most(y)
+
+  quotients_compare(
+    y.denominator - y.numerator,
+    y.denominator,
+    x.denominator - x.numerator,
+    x.denominator,
+  )
+}
+
+pub proof fn complement_of_ends() {
+  claim whole(0).complement() == whole(1) and whole(1).complement() == whole(0)
+  claim quotient(1, 2).complement() == quotient(1, 2)
+
+  quotient_complement(0, 1)
+  quotient_complement(1, 1)
+  quotient_complement(1, 2)
+}
+
+pub proof fn binary_of_zero(power: Int) {
+  claim binary(0, power) == whole(0)
+
+  quotients_are_equal(0, pow2(-power), 0, 1)
+}
+
+// Bits can be moved between a number and its exponent.
+pub proof fn binary_shifts(n: Int, shift: Int, power: Int) {
+  require shift >= 0
+
+  claim binary(n << shift, power) == binary(n, power + shift)
+
+  pow2_is_shift(shift)
+  pow2_splits(power, shift)
+  quotients_are_equal(
+    (n << shift) * pow2(power),
+    pow2(-power),
+    n * pow2(power + shift),
+    pow2(-power - shift),
+  )
+}
+
+proof fn pow2_splits(a: Int, b: Int) {
+  claim pow2(a) * pow2(b) * pow2(-a - b) == pow2(a + b) * pow2(-a) * pow2(-b)
+
+  pow2_of_sum(max(a, 0), max(b, 0))
+  pow2_of_sum(max(a, 0) + max(b, 0), max(-a - b, 0))
+  pow2_of_sum(max(-a, 0), max(-b, 0))
+  pow2_of_sum(max(-a, 0) + max(-b, 0), max(a + b, 0))
+}
+
+pub proof fn binaries_compare(n: Int, m: Int, power: Int) {
+  claim binary(n, power).is_at_most(binary(m, power)) == (n <= m)
+
+  quotients_compare(n * pow2(power), pow2(-power), m * pow2(power), pow2(-power))
+}
+
+pub proof fn binary_is_quotient(n: Int, power: Int) {
+  require power <= 0
+
+  claim binary(n, power) == quotient(n, 1 << -power)
+
+  pow2_is_shift(-power)
+}
