@@ -52,3 +52,13 @@ pub spec fn Fraction.complement(self) -> Fraction {
   opaque
   quotient(@denominator - @numerator, @denominator)
 }
+
+// Whether two numbers differ by at most this many parts in 2^63 of the larger one.
+pub spec fn Fraction.is_near(self, other: Fraction, parts: Int) -> Bool {
+  opaque
+  kept = quotient((1 << 63) - parts, 1 << 63)
+  whole(0).is_at_most(self)
+    and whole(0).is_at_most(other)
+    and @times(kept).is_at_most(other)
+    and other.times(kept).is_at_most(self)
+}

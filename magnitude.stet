@@ -12,6 +12,11 @@ pub fn Direction.opposite(self) -> Direction {
   if self is :up { :down } else { :up }
 }
 
+// Whether going this way from one number, or staying there, leads to the other.
+internal spec fn Direction.leads(self, from: Fraction, to: Fraction) -> Bool {
+  if self is :up { from.is_at_most(to) } else { to.is_at_most(from) }
+}
+
 internal const top_bit: u64 = 1 << 63
 
 // Zero has an exponent below every other number's, so that it needs no special case in a comparison
@@ -49,6 +54,11 @@ internal fn Magnitude.of(n: u64) -> Magnitude {
 }
 
 internal spec fn Magnitude.value(self) -> Fraction { binary(@fraction, @exponent - 64) }
+
+// Whether this number is on that side of the truth, and within one part in 2^63 of it.
+internal spec fn Magnitude.is_rounded_from(self, truth: Fraction, direction: Direction) -> Bool {
+  direction.leads(truth, to: @value()) and @value().is_near(truth, 1)
+}
 
 internal fn Magnitude.is_zero(self) -> Bool { @fraction == 0 }
 

@@ -192,3 +192,52 @@ pub proof fn binary_is_quotient(n: Int, power: Int) {
 
   pow2_is_shift(-power)
 }
+
+pub proof fn binaries_multiply(n: Int, a: Int, m: Int, b: Int) {
+  claim binary(n, a).times(binary(m, b)) == binary(n * m, a + b)
+
+  pow2_splits(a, b)
+  quotients_multiply(n * pow2(a), pow2(-a), m * pow2(b), pow2(-b))
+  quotients_are_equal(
+    n * pow2(a) * (m * pow2(b)),
+    pow2(-a) * pow2(-b),
+    n * m * pow2(a + b),
+    pow2(-a - b),
+  )
+}
+
+pub proof fn binaries_add(n: Int, m: Int, power: Int) {
+  claim binary(n, power).plus(binary(m, power)) == binary(n + m, power)
+
+  (up, down) = (pow2(power), pow2(-power))
+  quotients_add(n * up, down, m * up, down)
+  quotients_are_equal(n * up * down + m * up * down, down * down, (n + m) * up, down)
+}
+
+pub proof fn quotients_are_near(n: Int, m: Int, d: Int, parts: Int) {
+  require d > 0, n >= 0, m >= 0
+  require (n - m) * (1 << 63) <= parts * n, (m - n) * (1 << 63) <= parts * m
+
+  claim quotient(n, d).is_near(quotient(m, d), parts)
+
+  kept = (1 << 63) - parts
+  quotients_multiply(n, d, kept, 1 << 63)
+  quotients_multiply(m, d, kept, 1 << 63)
+  quotients_compare(n * kept, d * (1 << 63), m, d)
+  quotients_compare(m * kept, d * (1 << 63), n, d)
+  quotients_compare(0, 1, n, d)
+  quotients_compare(0, 1, m, d)
+  unfold quotient(n, d).is_near(quotient(m, d), parts)
+}
+
+pub proof fn binaries_are_near(n: Int, m: Int, power: Int) {
+  require n >= 0, m >= 0, (n - m) * (1 << 63) <= n, (m - n) * (1 << 63) <= m
+
+  claim binary(n, power).is_near(binary(m, power), 1)
+
+  mul_monotonic((n - m) * (1 << 63), n, pow2(power))
+  mul_monotonic((m - n) * (1 << 63), m, pow2(power))
+  quotients_are_near(n * pow2(power), m * pow2(power), pow2(-power), 1)
+}
+
+pub proof fn addition_commutes(x: Fraction, y: Fraction) { claim x.plus(y) == y.plus(x) }

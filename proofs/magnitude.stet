@@ -41,3 +41,260 @@ internal proof fn is_never_negative(a: Magnitude) {
   fraction.binaries_compare(0, a.fraction, a.exponent - 64)
   fraction.binaries_compare(a.fraction, 0, a.exponent - 64)
 }
+
+// Whether `kept` is n / unit, rounded in this direction by no more than 1.
+spec fn is_cut_from(kept: Int, n: Int, unit: Int, direction: Direction) -> Bool {
+  if direction is :up {
+    kept * unit - unit <= n <= kept * unit
+  } else {
+    kept * unit <= n <= kept * unit + unit
+  }
+}
+
+// Whether the magnitude is n * 2^power, with its lower bits rounded off.
+spec fn Magnitude.keeps_top_of(self, n: Int, power: Int, direction: Direction) -> Bool {
+  dropped = @exponent - 64 - power
+  not @is_zero() and dropped >= 0 and is_cut_from(@fraction, n, 1 << dropped, direction)
+}
+
+proof fn top_bits_are_near(m: Magnitude, n: Int, power: Int, direction: Direction) {
+  require m.keeps_top_of(n, power, direction)
+
+  claim m.is_rounded_from(binary(n, power), direction)
+
+  dropped = m.exponent - 64 - power
+  held = Int(m.fraction) << dropped
+  mul_monotonic(1 << 63, m.fraction, 1 << dropped)
+  fraction.binary_shifts(m.fraction, dropped, power)
+  fraction.binaries_compare(held, n, power)
+  fraction.binaries_compare(n, held, power)
+  fraction.binaries_are_near(held, n, power)
+}
+
+proof fn rounding_keeps_top(
+  m: Magnitude,
+  is_inexact: Bool,
+  n: Int,
+  power: Int,
+  direction: Direction,
+) {
+  unit = 1 << max(m.exponent - 64 - power, 0)
+
+  require not m.is_zero(), m.exponent - 64 >= power
+  require m.fraction * unit <= n < (m.fraction + 1) * unit, is_inexact == (m.fraction * unit != n)
+
+  claim m.rounded(is_inexact, direction).keeps_top_of(n, power, direction)
+
+  shift_of_sum(m.exponent - 64 - power, 1)
+}
+
+internal proof fn whole_number_is_exact(n: u64) {
+  claim Magnitude.of(n).value() == whole(n)
+
+  shift = n.leading_zeros()
+  if n == 0 {
+    values_of_constants()
+  } else {
+    prove Magnitude.of(n).fraction == Int(n) << shift
+    fraction.binary_shifts(n, shift, -shift)
+    fraction.binary_is_quotient(n, 0)
+  }
+}
+
+proof fn product_bits(a: Magnitude, b: Magnitude, direction: Direction) {
+  require not a.is_zero(), not b.is_zero(), a.exponent + b.exponent < Int.max_value()
+
+  spec n = Int(a.fraction) * Int(b.fraction)
+  spec power = a.exponent + b.exponent - 128
+  spec width = if n < 1 << 127 { 127 } else { 128 }
+  claim if power + width <= zero_exponent {
+    a.times(b, direction) == underflow(direction)
+  } else {
+    a.times(b, direction).keeps_top_of(n, power, direction)
+  }
+
+  claim 0 < n < 1 << 128
+
+  mul_monotonic(a.fraction, u64.max_value(), b.fraction)
+  mul_monotonic(1 << 63, a.fraction, b.fraction)
+  (high, low): (u64, u64) = (a.fraction.mul_high(b.fraction), a.fraction *% b.fraction)
+  prove n == high * (1 << 64) + low and high >= 1 << 62
+  if power + width > zero_exponent {
+    if width == 128 {
+      cut = Magnitude { exponent: power + 128, fraction: high }
+      prove a.times(b, direction) == cut.rounded(low != 0, direction)
+      rounding_keeps_top(cut, low != 0, n, power, direction)
+    } else {
+      prove (high <<% 1) | ((low >> 63) & 1) == 2 * high + low / (1 << 63)
+      cut = Magnitude { exponent: power + 127, fraction: (high <<% 1) | ((low >> 63) & 1) }
+      prove a.times(b, direction) == cut.rounded((low <<% 1) != 0, direction)
+      rounding_keeps_top(cut, (low <<% 1) != 0, n, power, direction)
+    }
+  }
+}
+
+internal proof fn product_is_rounded(a: Magnitude, b: Magnitude, direction: Direction) {
+  require a.exponent + b.exponent < Int.max_value()
+
+  spec truth = a.value().times(b.value())
+  claim direction.leads(truth, to: a.times(b, direction).value())
+  claim a.times(b, direction).value().is_near(truth, 1) or is_too_small(truth)
+
+  n = Int(a.fraction) * Int(b.fraction)
+  power = a.exponent + b.exponent - 128
+  width = if n < 1 << 127 { 127 } else { 128 }
+  fraction.binaries_multiply(a.fraction, a.exponent - 64, b.fraction, b.exponent - 64)
+  if a.is_zero() or b.is_zero() {
+    prove a.times(b, direction) == zero
+    zero_is_exact(power)
+  } else {
+    product_bits(a, b, direction)
+    if power + width <= zero_exponent {
+      if width == 127 {
+        underflow_is_rounded(n, 127, power, direction)
+      } else {
+        underflow_is_rounded(n, 128, power, direction)
+      }
+    } else {
+      top_bits_are_near(a.times(b, direction), n, power, direction)
+    }
+  }
+}
+
+internal spec fn is_too_small(x: Fraction) -> Bool {
+  whole(0).is_below(x) and x.is_below(smallest.value())
+}
+
+proof fn zero_is_exact(power: Int) {
+  claim zero.value() == binary(0, power) and zero.value().is_near(zero.value(), 1)
+
+  values_of_constants()
+  fraction.binary_of_zero(power)
+  fraction.binaries_are_near(0, 0, power)
+}
+
+proof fn underflow_is_rounded(n: Int, width: Int, power: Int, direction: Direction) {
+  require width >= 0, 0 < n < 1 << width, power + width <= zero_exponent
+
+  claim direction.leads(binary(n, power), to: underflow(direction).value())
+  claim is_too_small(binary(n, power))
+
+  shift = zero_exponent - power
+  fraction.binary_shifts(1, 63, zero_exponent - 63)
+  fraction.binary_shifts(1, shift, power)
+  fraction.binaries_compare(1 << shift, n, power)
+  fraction.binaries_compare(n, 0, power)
+  zero_is_exact(power)
+}
+
+proof fn shift_splits(bits: u64, distance: Int) {
+  require distance >= 0
+
+  (kept, is_inexact) = (shift_right(bits, distance).0, shift_right(bits, distance).1)
+  claim kept * (1 << distance) <= bits < (kept + 1) * (1 << distance)
+  claim is_inexact == (kept * (1 << distance) != bits)
+
+  if distance >= 64 {
+    shift_of_sum(64, distance - 64)
+  } else {
+    prove kept == bits / (1 << distance)
+  }
+}
+
+proof fn halving_carries(low: u64) { claim (low >> 1) | top_bit == low / 2 + top_bit }
+
+proof fn sum_bits(a: Magnitude, b: Magnitude, direction: Direction) {
+  require not a.is_zero(), b.exponent <= a.exponent <= 1
+
+  spec n = (Int(a.fraction) << (a.exponent - b.exponent)) + b.fraction
+  claim a.plus(b, direction).keeps_top_of(n, b.exponent - 64, direction)
+
+  distance = a.exponent - b.exponent
+  (aligned, is_inexact) = shift_right(b.fraction, distance)
+  shift_splits(b.fraction, distance)
+  top = a.fraction + aligned
+  if top < 1 << 64 {
+    cut = Magnitude { exponent: a.exponent, fraction: u64(top) }
+    prove a.plus(b, direction) == cut.rounded(is_inexact, direction)
+    rounding_keeps_top(cut, is_inexact, n, b.exponent - 64, direction)
+  } else {
+    low = a.fraction +% aligned
+    halving_carries(low)
+    cut = Magnitude { exponent: a.exponent + 1, fraction: (low >> 1) | top_bit }
+    prove cut.fraction == top / 2 and ((low & 1) != 0) == (top % 2 == 1)
+    prove a.plus(b, direction) == cut.rounded(is_inexact or (low & 1) != 0, direction)
+    shift_of_sum(distance, 1)
+    prove top * (1 << distance)
+      == (top / 2) * (1 << (distance + 1)) + if top % 2 == 1 { 1 << distance } else { 0 }
+    rounding_keeps_top(cut, is_inexact or (low & 1) != 0, n, b.exponent - 64, direction)
+  }
+}
+
+internal proof fn sum_is_rounded(a: Magnitude, b: Magnitude, direction: Direction) {
+  require a.exponent <= 1, b.exponent <= 1
+  decreases Int(a.exponent < b.exponent)
+
+  claim a.plus(b, direction).is_rounded_from(a.value().plus(b.value()), direction)
+
+  if a.exponent < b.exponent {
+    sum_is_rounded(b, a, direction)
+    fraction.addition_commutes(a.value(), b.value())
+    prove a.plus(b, direction) == b.plus(a, direction)
+    return
+  }
+
+  (distance, power) = (a.exponent - b.exponent, b.exponent - 64)
+  fraction.binary_shifts(a.fraction, distance, power)
+  fraction.binaries_add(Int(a.fraction) << distance, b.fraction, power)
+  if a.is_zero() {
+    prove a.plus(b, direction) == zero
+    zero_is_exact(power)
+  } else {
+    sum_bits(a, b, direction)
+    top_bits_are_near(
+      a.plus(b, direction),
+      (Int(a.fraction) << distance) + b.fraction,
+      power,
+      direction,
+    )
+  }
+}
+
+proof fn complement_of_binary(n: Int, power: Int) {
+  require power <= 0
+
+  claim binary(n, power).complement() == binary((1 << -power) - n, power)
+
+  fraction.binary_is_quotient(n, power)
+  fraction.binary_is_quotient((1 << -power) - n, power)
+  fraction.quotient_complement(n, 1 << -power)
+}
+
+internal proof fn difference_is_rounded(a: Magnitude, direction: Direction) {
+  require not half.is_below(a)
+
+  claim a.from_one(direction).is_rounded_from(a.value().complement(), direction)
+
+  power = a.exponent - 64
+  shift_splits(a.fraction, -a.exponent)
+  shift_of_sum(64, -a.exponent)
+  complement_of_binary(a.fraction, power)
+  top_bits_are_near(a.from_one(direction), (1 << -power) - a.fraction, power, direction)
+}
+
+internal proof fn difference_is_exact(a: Magnitude) {
+  require not a.is_below(half), not one.is_below(a)
+
+  claim a.exactly_from_one().value() == a.value().complement()
+
+  if a == one {
+    values_of_constants()
+    fraction.complement_of_ends()
+  } else {
+    rest: u64 = 0 -% a.fraction
+    shift = rest.leading_zeros()
+    prove Magnitude.of(rest).fraction == Int(rest) << shift
+    complement_of_binary(a.fraction, -64)
+    fraction.binary_shifts(rest, shift, -64 - shift)
+  }
+}
