@@ -62,3 +62,8 @@ pub spec fn Fraction.is_near(self, other: Fraction, parts: Int) -> Bool {
     and @times(kept).is_at_most(other)
     and other.times(kept).is_at_most(self)
 }
+
+// The chance that at least one of two independent events happens, which is 1 - (1 - x)(1 - y).
+pub spec fn Fraction.either(self, other: Fraction) -> Fraction {
+  @complement().times(other.complement()).complement()
+}

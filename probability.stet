@@ -7,6 +7,7 @@ pub module
 
 part several, floats, reading, writing
 
+import ./fraction { Fraction, quotient, whole }
 import ./magnitude { Magnitude }
 import ./point
 
@@ -31,6 +32,19 @@ pub Invalid is Shown {
       :out_of_range => "the probability isn't between 0 and 1"
     }
   }
+}
+
+// Whether `chance` could be this event's true chance. Each operation claims that whichever true
+// chances its inputs enclose, its result encloses the true answer. That's what the next operation
+// needs, so it holds through a calculation of any length.
+internal spec fn Bounds.encloses(self, chance: Fraction) -> Bool {
+  opaque
+
+  claim if result { chance.is_chance() }
+
+  point.value_from_tail(@lower)
+  point.value_from_tail(@upper)
+  @lower.value().is_at_most(chance) and chance.is_at_most(@upper.value())
 }
 
 pub fn Bounds.exactly(chance: Probability) -> Bounds { Bounds { lower: chance, upper: chance } }
@@ -62,6 +76,13 @@ pub fn ratio(count: Int, total: Int) -> Bounds fails Invalid {
 // Returns the narrowest bounds that cover both of these, for a chance that's only known to lie
 // between two estimates.
 pub fn Bounds.spanning(self, other: Bounds) -> Bounds {
+  claim every x: Fraction {
+    if @encloses(x) or other.encloses(x) { result.encloses(x) }
+  } by {
+    point.compares_by_value(other.lower, @lower)
+    point.compares_by_value(@upper, other.upper)
+  }
+
   claim not @lower.is_below(result.lower) and not other.lower.is_below(result.lower)
   claim not result.upper.is_below(@upper) and not result.upper.is_below(other.upper)
   claim result.lower == @lower or result.lower == other.lower
@@ -84,6 +105,11 @@ pub fn Bounds.is_certain(self) -> Bool { @lower == Probability.one() }
 
 // The chance that the event doesn't happen. Nothing is rounded.
 pub fn Bounds.complement(self) -> Bounds {
+  claim every x: Fraction { result.encloses(x.complement()) == @encloses(x) } by {
+    point.complement_is_a_bound(@upper, x, :down)
+    point.complement_is_a_bound(@lower, x, :up)
+  }
+
   claim never allocates
   claim never panics
   claim terminates
@@ -93,6 +119,15 @@ pub fn Bounds.complement(self) -> Bounds {
 
 // The chance that two independent events both happen.
 pub fn Bounds.both(self, other: Bounds) -> Bounds {
+  claim every x: Fraction {
+    every y: Fraction {
+      if @encloses(x) and other.encloses(y) { result.encloses(x.times(y)) }
+    }
+  } by {
+    point.product_is_a_bound(@lower, other.lower, x, y, :down)
+    point.product_is_a_bound(@upper, other.upper, x, y, :up)
+  }
+
   claim result.is_impossible() == (@is_impossible() or other.is_impossible())
   claim result.is_certain() == (@is_certain() and other.is_certain())
 
@@ -107,6 +142,12 @@ pub fn Bounds.both(self, other: Bounds) -> Bounds {
 
 // The chance that at least one of two independent events happens.
 pub fn Bounds.either(self, other: Bounds) -> Bounds {
+  claim every x: Fraction {
+    every y: Fraction {
+      if @encloses(x) and other.encloses(y) { result.encloses(x.either(y)) }
+    }
+  }
+
   claim result.is_impossible() == (@is_impossible() and other.is_impossible())
   claim result.is_certain() == (@is_certain() or other.is_certain())
 
@@ -116,7 +157,10 @@ pub fn Bounds.either(self, other: Bounds) -> Bounds {
   claim never panics
   claim terminates
 
-  @complement().both(other.complement()).complement()
+  neither = @complement().both(other.complement())
+  proof point.complement_reverses_order(neither.lower, @upper)
+  proof point.complement_reverses_order(neither.lower, other.upper)
+  neither.complement()
 }
 
 // The chance that the event happens in every one of this many independent years, or other trials.

@@ -241,3 +241,93 @@ pub proof fn binaries_are_near(n: Int, m: Int, power: Int) {
 }
 
 pub proof fn addition_commutes(x: Fraction, y: Fraction) { claim x.plus(y) == y.plus(x) }
+
+pub proof fn multiplication_commutes(x: Fraction, y: Fraction) { claim x.times(y) == y.times(x) }
+
+pub proof fn multiplying_by_ends(x: Fraction) {
+  claim x.times(whole(1)) == x and x.times(whole(0)) == whole(0)
+
+  is_a_quotient(x)
+  quotients_multiply(x.numerator, x.denominator, 1, 1)
+  quotients_multiply(x.numerator, x.denominator, 0, 1)
+  quotients_are_equal(0, x.denominator, 0, 1)
+}
+
+proof fn sign_is_in_numerator(x: Fraction) {
+  claim whole(0).is_at_most(x) == (x.numerator >= 0)
+
+  is_a_quotient(x)
+  quotients_compare(0, 1, x.numerator, x.denominator)
+}
+
+pub proof fn scaling_keeps_order(x: Fraction, y: Fraction, factor: Fraction) {
+  require x.is_at_most(y), whole(0).is_at_most(factor)
+
+  claim x.times(factor).is_at_most(y.times(factor))
+
+  (n, d) = (factor.numerator, factor.denominator)
+  sign_is_in_numerator(factor)
+  mul_monotonic(x.numerator * y.denominator, y.numerator * x.denominator, n * d)
+  quotients_compare(x.numerator * n, x.denominator * d, y.numerator * n, y.denominator * d)
+}
+
+pub proof fn products_keep_order(a: Fraction, b: Fraction, x: Fraction, y: Fraction) {
+  require whole(0).is_at_most(a), whole(0).is_at_most(b), a.is_at_most(x), b.is_at_most(y)
+
+  claim a.times(b).is_at_most(x.times(y))
+
+  scaling_keeps_order(a, x, b)
+  scaling_keeps_order(b, y, x)
+  multiplication_commutes(x, b)
+  multiplication_commutes(x, y)
+}
+
+proof fn adding_keeps_order(x: Fraction, y: Fraction, term: Fraction) {
+  require x.is_at_most(y)
+
+  claim x.plus(term).is_at_most(y.plus(term))
+
+  (n, d) = (term.numerator, term.denominator)
+  mul_monotonic(x.numerator * y.denominator, y.numerator * x.denominator, d * d)
+  quotients_compare(
+    x.numerator * d + n * x.denominator,
+    x.denominator * d,
+    y.numerator * d + n * y.denominator,
+    y.denominator * d,
+  )
+}
+
+pub proof fn sums_keep_order(a: Fraction, b: Fraction, x: Fraction, y: Fraction) {
+  require a.is_at_most(x), b.is_at_most(y)
+
+  claim a.plus(b).is_at_most(x.plus(y))
+
+  adding_keeps_order(a, x, b)
+  adding_keeps_order(b, y, x)
+  addition_commutes(x, b)
+  addition_commutes(x, y)
+}
+
+pub proof fn complement_is_a_chance(x: Fraction) {
+  claim x.complement().is_chance() == x.is_chance()
+
+  complement_of_ends()
+  complement_reverses_order(whole(0), x)
+  complement_reverses_order(x, whole(1))
+}
+
+// 1 - (1 - x)(1 - y) = x + y(1 - x)
+pub proof fn complement_of_product(x: Fraction, y: Fraction) {
+  claim x.complement().times(y.complement()).complement() == x.plus(y.times(x.complement()))
+
+  (n, d, m, e) = (x.numerator, x.denominator, y.numerator, y.denominator)
+  is_a_quotient(x)
+  is_a_quotient(y)
+  quotient_complement(n, d)
+  quotient_complement(m, e)
+  quotients_multiply(d - n, d, e - m, e)
+  quotient_complement((d - n) * (e - m), d * e)
+  quotients_multiply(m, e, d - n, d)
+  quotients_add(n, d, m * (d - n), e * d)
+  quotients_are_equal(d * e - (d - n) * (e - m), d * e, n * (e * d) + m * (d - n) * d, d * (e * d))
+}

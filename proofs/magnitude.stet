@@ -298,3 +298,46 @@ internal proof fn difference_is_exact(a: Magnitude) {
     fraction.binary_shifts(rest, shift, -64 - shift)
   }
 }
+
+// A product of bounds is a bound on the product.
+internal proof fn product_is_a_bound(
+  a: Magnitude,
+  b: Magnitude,
+  x: Fraction,
+  y: Fraction,
+  direction: Direction,
+) {
+  require a.exponent + b.exponent < Int.max_value(), whole(0).is_at_most(x), whole(0).is_at_most(y)
+  require direction.leads(x, to: a.value()), direction.leads(y, to: b.value())
+
+  claim direction.leads(x.times(y), to: a.times(b, direction).value())
+
+  product_is_rounded(a, b, direction)
+  is_never_negative(a)
+  is_never_negative(b)
+  if direction is :up {
+    fraction.products_keep_order(x, y, a.value(), b.value())
+  } else {
+    fraction.products_keep_order(a.value(), b.value(), x, y)
+  }
+}
+
+internal proof fn sum_is_a_bound(
+  a: Magnitude,
+  b: Magnitude,
+  x: Fraction,
+  y: Fraction,
+  direction: Direction,
+) {
+  require a.exponent <= 1, b.exponent <= 1
+  require direction.leads(x, to: a.value()), direction.leads(y, to: b.value())
+
+  claim direction.leads(x.plus(y), to: a.plus(b, direction).value())
+
+  sum_is_rounded(a, b, direction)
+  if direction is :up {
+    fraction.sums_keep_order(x, y, a.value(), b.value())
+  } else {
+    fraction.sums_keep_order(a.value(), b.value(), x, y)
+  }
+}

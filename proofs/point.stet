@@ -55,3 +55,114 @@ internal proof fn has_one_form(a: Probability, b: Probability) {
   compares_by_value(a, b)
   compares_by_value(b, a)
 }
+
+internal proof fn storing_is_exact(chance: Magnitude) {
+  require not magnitude.one.is_below(chance)
+
+  claim Probability.of(chance).value() == chance.value()
+
+  value_from_tail(Probability.of(chance))
+  if magnitude.half.is_below(chance) {
+    prove Probability.of(chance).tail() == chance.exactly_from_one()
+      and Probability.of(chance).is_likely()
+    magnitude.difference_is_exact(chance)
+  } else {
+    prove Probability.of(chance).tail() == chance and not Probability.of(chance).is_likely()
+  }
+}
+
+internal proof fn chance_is_a_bound(p: Probability, direction: Direction) {
+  claim direction.leads(p.value(), to: p.chance(direction).value())
+
+  value_from_tail(p)
+  magnitude.difference_is_rounded(p.tail(), direction)
+}
+
+// The complement of a bound is a bound on the complement, from the other side.
+internal proof fn complement_is_a_bound(p: Probability, x: Fraction, direction: Direction) {
+  claim direction.leads(x.complement(), to: p.complement().value())
+    == direction.opposite().leads(x, to: p.value())
+
+  complement_is_exact(p)
+  fraction.complement_reverses_order(x, p.value())
+  fraction.complement_reverses_order(p.value(), x)
+}
+
+// A product of bounds is a bound on the product.
+internal proof fn product_is_a_bound(
+  a: Probability,
+  b: Probability,
+  x: Fraction,
+  y: Fraction,
+  direction: Direction,
+) {
+  require x.is_chance(), y.is_chance()
+  require direction.leads(x, to: a.value()), direction.leads(y, to: b.value())
+
+  claim direction.leads(x.times(y), to: a.times(b, direction).value())
+
+  product_is_rounded(a, b, direction)
+  value_from_tail(a)
+  value_from_tail(b)
+  if direction is :up {
+    fraction.products_keep_order(x, y, a.value(), b.value())
+  } else {
+    fraction.products_keep_order(a.value(), b.value(), x, y)
+  }
+}
+
+proof fn product_is_rounded(a: Probability, b: Probability, direction: Direction) {
+  claim direction.leads(a.value().times(b.value()), to: a.times(b, direction).value())
+
+  value_from_tail(a)
+  value_from_tail(b)
+  if not (a.is_likely() and b.is_likely()) {
+    chance_is_a_bound(a, direction)
+    chance_is_a_bound(b, direction)
+    magnitude.product_is_a_bound(
+      a.chance(direction),
+      b.chance(direction),
+      a.value(),
+      b.value(),
+      direction,
+    )
+    product = a.chance(direction).times(b.chance(direction), direction)
+    prove a.times(b, direction).tail() == product and not a.times(b, direction).is_likely()
+    value_from_tail(a.times(b, direction))
+  } else if a.tail().is_below(b.tail()) {
+    fraction.multiplication_commutes(a.value(), b.value())
+    likely_product_is_a_bound(b.tail(), a.tail(), direction)
+  } else {
+    likely_product_is_a_bound(a.tail(), b.tail(), direction)
+  }
+}
+
+proof fn likely_product_is_a_bound(x: Magnitude, y: Magnitude, direction: Direction) {
+  require x.is_below(magnitude.half), y.is_below(magnitude.half)
+
+  reversed = direction.opposite()
+  part = y.times(x.from_one(reversed), reversed)
+  sum = x.plus(part, reversed)
+  truth = x.value().complement().times(y.value().complement())
+  claim not magnitude.one.is_below(sum)
+  claim direction.leads(truth, to: Probability.of(sum).complement().value())
+
+  magnitude.is_never_negative(y)
+  magnitude.difference_is_rounded(x, reversed)
+  prove whole(0).is_at_most(x.value().complement()) by {
+    unfold x.from_one(reversed).value().is_near(x.value().complement(), 1)
+  }
+
+  magnitude.product_is_a_bound(y, x.from_one(reversed), y.value(), x.value().complement(), reversed)
+  magnitude.sum_is_a_bound(x, part, x.value(), y.value().times(x.value().complement()), reversed)
+  fraction.complement_of_product(x.value(), y.value())
+  storing_is_exact(sum)
+  complement_is_a_bound(Probability.of(sum), truth.complement(), direction)
+}
+
+internal proof fn complement_reverses_order(a: Probability, b: Probability) {
+  claim a.complement().is_below(b) == b.complement().is_below(a)
+  claim b.complement().is_below(a.complement()) == a.is_below(b)
+
+  prove a.complement().tail() == a.tail() and b.complement().tail() == b.tail()
+}
