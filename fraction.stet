@@ -47,6 +47,14 @@ pub spec fn Fraction.times(self, other: Fraction) -> Fraction {
   quotient(@numerator * other.numerator, @denominator * other.denominator)
 }
 
+pub spec fn Fraction.power(self, n: Int) -> Fraction {
+  opaque
+
+  decreases max(n, 0)
+
+  if n <= 0 { whole(1) } else { @power(n - 1).times(self) }
+}
+
 // Returns 1 - self.
 pub spec fn Fraction.complement(self) -> Fraction {
   opaque

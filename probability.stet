@@ -166,19 +166,35 @@ pub fn Bounds.either(self, other: Bounds) -> Bounds {
 // The chance that the event happens in every one of this many independent years, or other trials.
 // That's certain if there are none.
 pub fn Bounds.every_time_in(self, years: Count) -> Bounds {
+  claim every x: Fraction {
+    if @encloses(x) { result.encloses(x.power(years)) }
+  }
+
   claim result.is_impossible() == (years > 0 and @is_impossible())
   claim result.is_certain() == (years == 0 or @is_certain())
   claim never allocates
   claim never panics
   claim terminates
 
+  proof point.values_of_ends()
   if years == 0 { return certain() }
 
   // Square and multiply, so there's a step for each bit of the count and not for each year.
   var total = self
+  prove years >> (u64(years).bit_width() - 1) == 1
   for bit in reverse 0..u64(years).bit_width() - 1 {
+    invariant every x: Fraction {
+      if @encloses(x) { total.encloses(x.power(years >> bit)) }
+    }
+
+    prove years >> bit == 2 * (years >> (bit + 1)) + ((years >> bit) & 1)
     total = total.both(total)
     if ((years >> bit) & 1) == 1 { total = total.both(self) }
+    prove every x: Fraction {
+      if @encloses(x) { total.encloses(x.power(years >> bit)) }
+    } by {
+      fraction.square_and_multiply(x, years >> (bit + 1))
+    }
   }
 
   total
@@ -186,6 +202,10 @@ pub fn Bounds.every_time_in(self, years: Count) -> Bounds {
 
 // The chance that the event happens at least once in this many independent years, or other trials.
 pub fn Bounds.at_least_once_in(self, years: Count) -> Bounds {
+  claim every x: Fraction {
+    if @encloses(x) { result.encloses(x.complement().power(years).complement()) }
+  }
+
   claim result.is_impossible() == (years == 0 or @is_impossible())
   claim result.is_certain() == (years > 0 and @is_certain())
   claim never allocates

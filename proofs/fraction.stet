@@ -331,3 +331,43 @@ pub proof fn complement_of_product(x: Fraction, y: Fraction) {
   quotients_add(n, d, m * (d - n), e * d)
   quotients_are_equal(d * e - (d - n) * (e - m), d * e, n * (e * d) + m * (d - n) * d, d * (e * d))
 }
+
+pub proof fn power_of_quotient(n: Int, d: Int, count: Int) {
+  require d > 0
+  decreases max(count, 0)
+
+  claim quotient(n, d).power(count) == quotient(n.power(count), d.power(count))
+
+  unfold quotient(n, d).power(count)
+  if count > 0 {
+    power_of_quotient(n, d, count - 1)
+    quotients_multiply(n.power(count - 1), d.power(count - 1), n, d)
+  }
+}
+
+pub proof fn first_powers(x: Fraction, count: Int) {
+  about x.power(count)
+
+  claim if count == 0 { x.power(count) == whole(1) } else if count == 1 { x.power(count) == x }
+
+  multiplying_by_ends(x)
+  multiplication_commutes(x, whole(1))
+  unfold x.power(count) 2
+}
+
+// The steps by which a power is worked out from the bits of its exponent.
+pub proof fn square_and_multiply(x: Fraction, count: Int) {
+  require count >= 0
+
+  claim x.power(2 * count) == x.power(count).times(x.power(count))
+  claim x.power(2 * count + 1) == x.power(2 * count).times(x)
+
+  (n, d) = (x.numerator, x.denominator)
+  is_a_quotient(x)
+  power_of_quotient(n, d, count)
+  power_of_quotient(n, d, 2 * count)
+  power_of_sum(n, count, count)
+  power_of_sum(d, count, count)
+  quotients_multiply(n.power(count), d.power(count), n.power(count), d.power(count))
+  unfold x.power(2 * count + 1)
+}
