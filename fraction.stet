@@ -61,6 +61,12 @@ pub spec fn Fraction.complement(self) -> Fraction {
   quotient(@denominator - @numerator, @denominator)
 }
 
+// With this chance as p, returns p * if_so + (1 - p) * if_not.
+pub spec fn Fraction.blend(self, if_so: Fraction, if_not: Fraction) -> Fraction {
+  opaque
+  @times(if_so).plus(@complement().times(if_not))
+}
+
 // Whether two numbers differ by at most this many parts in 2^63 of the larger one.
 pub spec fn Fraction.is_near(self, other: Fraction, parts: Int) -> Bool {
   opaque

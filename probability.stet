@@ -5,7 +5,7 @@
 
 pub module
 
-part several, floats, reading, writing
+part several, floats, reading, writing, proofs/several
 
 import ./fraction { Fraction, quotient, whole }
 import ./magnitude { Magnitude }

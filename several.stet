@@ -27,6 +27,7 @@ pub fn at_least(needed: Count, events: [Bounds]) -> Bounds fails NeedsScratch {
   claim terminates
   claim fails == (scratch_size(needed, events.size) > stack_scratch_size)
   claim if succeeds { knows_when_sure(result, needed, events) }
+  claim if succeeds { encloses_at_least(result, needed, events) }
 
   if scratch_size(needed, events.size) <= small_scratch_size {
     var scratch = [Probability.zero(); small_scratch_size]
@@ -46,7 +47,9 @@ pub fn at_least_using(needed: Count, events: [Bounds], edit scratch: [Probabilit
   claim terminates
   claim fails == (scratch.size < scratch_size(needed, events.size))
   claim if succeeds { knows_when_sure(result, needed, events) }
+  claim if succeeds { encloses_at_least(result, needed, events) }
 
+  proof sure_answers_enclose(needed, events)
   if needed == 0 { return certain() }
   if needed > events.size { return impossible() }
 
@@ -60,6 +63,7 @@ pub fn at_least_using(needed: Count, events: [Bounds], edit scratch: [Probabilit
   lower = tally(events, counts_misses, :down, edit scratch[..size])
   upper = tally(events, counts_misses, :up, edit scratch[..size])
   proof rounded_totals_count_sure_events(events)
+  proof tallies_enclose(lower, upper, needed, events, counts_misses)
   if counts_misses { Bounds { lower, upper }.complement() } else { Bounds { lower, upper } }
 }
 
@@ -75,6 +79,38 @@ spec fn knows_when_sure(answer: Bounds, needed: Int, events: [Bounds]) -> Bool {
     and answer.is_certain() == (events.count(event => event.is_certain()) >= needed)
 }
 
+// Whichever true chances the events have, the answer encloses the chance that enough of them
+// happen.
+spec fn encloses_at_least(answer: Bounds, needed: Int, events: [Bounds]) -> Bool {
+  opaque
+  every chances: List<Fraction> {
+    if are_enclosed(chances, events) {
+      answer.encloses(chance_of_at_least(needed, chances, events.size))
+    }
+  }
+}
+
+spec fn are_enclosed(chances: [Fraction], events: [Bounds]) -> Bool {
+  chances.size == events.size and every i in 0..events.size { events[i].encloses(chances[i]) }
+}
+
+// The true chance that at least `needed` of the first `count` events happen. If the last of those
+// happens, then one fewer is needed from the rest.
+spec fn chance_of_at_least(needed: Int, chances: [Fraction], count: Int) -> Fraction {
+  opaque
+
+  require 0 <= count <= chances.size
+  decreases count
+
+  if needed <= 0 { return whole(1) }
+  if count == 0 { return whole(0) }
+
+  chances[count - 1].blend(
+    if_so: chance_of_at_least(needed - 1, chances, count - 1),
+    if_not: chance_of_at_least(needed, chances, count - 1),
+  )
+}
+
 // Bounds the chance that at least `reached.size` of the events happen, or that at least that many
 // miss. As it goes, reached[j] is the chance that more than j of the events so far have done so.
 inline fn tally(
@@ -85,6 +121,8 @@ inline fn tally(
 ) -> Probability {
   require 1 <= reached.size <= events.size
 
+  spec chances = counted_values(events, counts_misses, direction)
+  claim is_tally(result, reached.size, chances, events.size, direction)
   claim result.rounds_to_one(direction)
     == (rounded_total(events, counts_misses, direction) >= reached.size)
 
@@ -94,6 +132,11 @@ inline fn tally(
     invariant every k in max(at - spare - 1, 0)..reached.size {
       reached[k].rounds_to_one(direction)
         == (k < rounded_total(events[..at], counts_misses, direction))
+    }
+
+    invariant every k in at..reached.size { reached[k] == Probability.zero() }
+    invariant every k in max(at - spare - 1, 0)..reached.size {
+      is_tally(reached[k], k + 1, chances, at, direction)
     }
 
     chance = counted_chance(event, counts_misses, direction)
@@ -106,11 +149,16 @@ inline fn tally(
     for j in first..min(at + 1, reached.size) {
       invariant one_fewer.rounds_to_one(direction) == (j <= so_far)
       invariant every k in first..j { reached[k].rounds_to_one(direction) == (k < with_this) }
+      invariant is_tally(one_fewer, j, chances, at, direction)
+      invariant every k in first..j { is_tally(reached[k], k + 1, chances, at + 1, direction) }
 
       // The counts that are still to come don't include this event yet.
       invariant every k in j..reached.size { reached[k].rounds_to_one(direction) == (k < so_far) }
+      invariant every k in j..reached.size { is_tally(reached[k], k + 1, chances, at, direction) }
+      invariant every k in at + 1..reached.size { reached[k] == Probability.zero() }
 
       before = reached[j]
+      proof blend_counts_one_more(chance, one_fewer, before, j + 1, chances, at, direction)
       reached[j] = chance.blend(one_fewer, before, direction)
       one_fewer = before
     }
@@ -122,20 +170,4 @@ inline fn tally(
 inline fn counted_chance(event: Bounds, counts_misses: Bool, direction: Direction) -> Probability {
   counted = if counts_misses { event.complement() } else { event }
   if direction is :up { counted.upper } else { counted.lower }
-}
-
-// The sum of the counted chances, with each rounded to 0 or 1.
-spec fn rounded_total(events: [Bounds], counts_misses: Bool, direction: Direction) -> Int {
-  events.count(event => counted_chance(event, counts_misses, direction).rounds_to_one(direction))
-}
-
-proof fn rounded_totals_count_sure_events(events: [Bounds]) {
-  spec possible_count = events.count(event => not event.is_impossible())
-  spec certain_count = events.count(event => event.is_certain())
-  claim rounded_total(events, false, :up) == possible_count
-  claim rounded_total(events, false, :down) == certain_count
-  claim rounded_total(events, true, :up) == events.size - certain_count
-  claim rounded_total(events, true, :down) == events.size - possible_count
-
-  if not events.is_empty() { rounded_totals_count_sure_events(events[..events.size - 1]) }
 }

@@ -371,3 +371,94 @@ pub proof fn square_and_multiply(x: Fraction, count: Int) {
   quotients_multiply(n.power(count), d.power(count), n.power(count), d.power(count))
   unfold x.power(2 * count + 1)
 }
+
+proof fn quotients_blend(n: Int, d: Int, a: Int, e: Int, b: Int, f: Int) {
+  require d > 0, e > 0, f > 0
+
+  claim quotient(n, d).blend(quotient(a, e), quotient(b, f))
+    == quotient(n * a * f + (d - n) * b * e, d * e * f)
+
+  unfold quotient(n, d).blend(quotient(a, e), quotient(b, f))
+  quotient_complement(n, d)
+  quotients_multiply(n, d, a, e)
+  quotients_multiply(d - n, d, b, f)
+  quotients_add(n * a, d * e, (d - n) * b, d * f)
+  quotients_are_equal(
+    n * a * (d * f) + (d - n) * b * (d * e),
+    d * e * (d * f),
+    n * a * f + (d - n) * b * e,
+    d * e * f,
+  )
+}
+
+pub proof fn blend_of_equals(p: Fraction, x: Fraction) {
+  claim p.blend(x, x) == x
+
+  (n, d, a, e) = (p.numerator, p.denominator, x.numerator, x.denominator)
+  is_a_quotient(p)
+  is_a_quotient(x)
+  quotients_blend(n, d, a, e, a, e)
+  quotients_are_equal(n * a * e + (d - n) * a * e, d * e * e, a, e)
+}
+
+pub proof fn blend_of_complements(p: Fraction, x: Fraction, y: Fraction) {
+  claim p.blend(x.complement(), y.complement()) == p.blend(x, y).complement()
+
+  (n, d, a, e, b, f) =
+    (p.numerator, p.denominator, x.numerator, x.denominator, y.numerator, y.denominator)
+  is_a_quotient(p)
+  is_a_quotient(x)
+  is_a_quotient(y)
+  quotient_complement(a, e)
+  quotient_complement(b, f)
+  quotients_blend(n, d, a, e, b, f)
+  quotients_blend(n, d, e - a, e, f - b, f)
+  quotient_complement(n * a * f + (d - n) * b * e, d * e * f)
+  prove n * (e - a) * f + (d - n) * (f - b) * e == d * e * f - (n * a * f + (d - n) * b * e)
+}
+
+pub proof fn blend_swaps(p: Fraction, x: Fraction, y: Fraction) {
+  claim p.complement().blend(y, x) == p.blend(x, y)
+
+  unfold p.blend(x, y)
+  unfold p.complement().blend(y, x)
+  addition_commutes(p.times(x), p.complement().times(y))
+}
+
+pub proof fn blends_keep_order(p: Fraction, a: Fraction, b: Fraction, x: Fraction, y: Fraction) {
+  require p.is_chance(), a.is_at_most(x), b.is_at_most(y)
+
+  claim p.blend(a, b).is_at_most(p.blend(x, y))
+
+  unfold p.blend(a, b)
+  unfold p.blend(x, y)
+  complement_is_a_chance(p)
+  scaling_keeps_order(a, x, p)
+  scaling_keeps_order(b, y, p.complement())
+  multiplication_commutes(p, a)
+  multiplication_commutes(p, x)
+  multiplication_commutes(p.complement(), b)
+  multiplication_commutes(p.complement(), y)
+  sums_keep_order(p.times(a), p.complement().times(b), p.times(x), p.complement().times(y))
+}
+
+// More weight on the larger number gives a larger blend.
+pub proof fn blend_grows(p: Fraction, q: Fraction, x: Fraction, y: Fraction) {
+  require p.is_at_most(q), y.is_at_most(x)
+
+  claim p.blend(x, y).is_at_most(q.blend(x, y))
+
+  (n, d, m, c) = (p.numerator, p.denominator, q.numerator, q.denominator)
+  (a, e, b, f) = (x.numerator, x.denominator, y.numerator, y.denominator)
+  (less, more) = (n * a * f + (d - n) * b * e, m * a * f + (c - m) * b * e)
+  prove n * c <= m * d and b * e <= a * f
+  mul_nonnegative(m * d - n * c, a * f - b * e)
+  mul_monotonic(less * c, more * d, e * f)
+  quotients_compare(less, d * e * f, more, c * e * f)
+  quotients_blend(n, d, a, e, b, f)
+  quotients_blend(m, c, a, e, b, f)
+  is_a_quotient(p)
+  is_a_quotient(q)
+  is_a_quotient(x)
+  is_a_quotient(y)
+}

@@ -341,3 +341,9 @@ internal proof fn sum_is_a_bound(
     fraction.sums_keep_order(a.value(), b.value(), x, y)
   }
 }
+
+internal proof fn two_halves_fit(a: Magnitude, b: Magnitude, direction: Direction) {
+  require not half.is_below(a), not half.is_below(b)
+
+  claim not one.is_below(a.plus(b, direction))
+}

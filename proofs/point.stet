@@ -166,3 +166,93 @@ internal proof fn complement_reverses_order(a: Probability, b: Probability) {
 
   prove a.complement().tail() == a.tail() and b.complement().tail() == b.tail()
 }
+
+proof fn weighted_sum_is_a_bound(
+  weight: Magnitude,
+  rare: Magnitude,
+  usual: Magnitude,
+  x: Fraction,
+  direction: Direction,
+) {
+  require not magnitude.half.is_below(weight), not magnitude.half.is_below(usual)
+  require not magnitude.one.is_below(rare), x.is_chance(), direction.leads(x, to: rare.value())
+
+  claim direction.leads(
+    weight.value().blend(x, usual.value()),
+    to: weighted_sum(weight, rare, usual, direction).value(),
+  )
+
+  (w, rest) = (weight.value(), weight.from_one(direction))
+  (rare_part, usual_part) = (weight.times(rare, direction), rest.times(usual, direction))
+  magnitude.is_never_negative(weight)
+  magnitude.is_never_negative(usual)
+  magnitude.difference_is_rounded(weight, direction)
+  prove whole(0).is_at_most(w.complement()) by { unfold rest.value().is_near(w.complement(), 1) }
+  magnitude.product_is_a_bound(weight, rare, w, x, direction)
+  magnitude.product_is_a_bound(rest, usual, w.complement(), usual.value(), direction)
+  magnitude.sum_is_a_bound(
+    rare_part,
+    usual_part,
+    w.times(x),
+    w.complement().times(usual.value()),
+    direction,
+  )
+  magnitude.two_halves_fit(rare_part, usual_part, direction)
+  storing_is_exact(rare_part.plus(usual_part, direction))
+  unfold w.blend(x, usual.value())
+}
+
+proof fn blend_is_rounded(
+  p: Probability,
+  if_so: Probability,
+  if_not: Probability,
+  direction: Direction,
+) {
+  claim direction.leads(
+    p.value().blend(if_so.value(), if_not.value()),
+    to: p.blend(if_so, if_not, direction).value(),
+  )
+
+  (rare, usual) = if p.is_likely() { (if_not, if_so) } else { (if_so, if_not) }
+  weight = p.tail().value()
+  value_from_tail(p)
+  value_from_tail(usual)
+  fraction.blend_swaps(weight, rare.value(), usual.value())
+  if usual.is_likely() {
+    reversed = direction.opposite()
+    missed = rare.complement().chance(reversed)
+    sum = weighted_sum(p.tail(), missed, usual.tail(), reversed)
+    value_from_tail(rare.complement())
+    complement_is_exact(rare)
+    chance_is_a_bound(rare.complement(), reversed)
+    weighted_sum_is_a_bound(p.tail(), missed, usual.tail(), rare.value().complement(), reversed)
+    fraction.blend_of_complements(weight, rare.value(), usual.value())
+    complement_is_a_bound(sum, weight.blend(rare.value(), usual.value()).complement(), direction)
+  } else {
+    value_from_tail(rare)
+    chance_is_a_bound(rare, direction)
+    weighted_sum_is_a_bound(p.tail(), rare.chance(direction), usual.tail(), rare.value(), direction)
+  }
+}
+
+// A blend of bounds is a bound on the blend.
+internal proof fn blend_is_a_bound(
+  p: Probability,
+  if_so: Probability,
+  if_not: Probability,
+  x: Fraction,
+  y: Fraction,
+  direction: Direction,
+) {
+  require direction.leads(x, to: if_so.value()), direction.leads(y, to: if_not.value())
+
+  claim direction.leads(p.value().blend(x, y), to: p.blend(if_so, if_not, direction).value())
+
+  blend_is_rounded(p, if_so, if_not, direction)
+  value_from_tail(p)
+  if direction is :up {
+    fraction.blends_keep_order(p.value(), x, y, if_so.value(), if_not.value())
+  } else {
+    fraction.blends_keep_order(p.value(), if_so.value(), if_not.value(), x, y)
+  }
+}
