@@ -56,21 +56,47 @@ pub fn certain() -> Bounds { Bounds.exactly(Probability.one()) }
 // The chance of `count` in `total`, such as 1 in 10,000.
 pub fn ratio(count: Int, total: Int) -> Bounds fails Invalid {
   claim succeeds == (0 <= count <= total and total > 0)
+  claim if succeeds { result.encloses(quotient(count, total)) }
   claim if succeeds {
     result.is_impossible() == (count == 0) and result.is_certain() == (count == total)
   }
 
   claim never allocates
+  claim never panics
   claim terminates
 
   if total == 0 { fail :not_a_number }
   if not (0 <= count <= total) { fail :out_of_range }
 
   rest = total - count
-  tail = Magnitude.of(u64(min(count, rest)))
-  whole = Magnitude.of(u64(total))
-  bounds = enclosing(tail.over(whole, :down), tail.over(whole, :up))
+  bounds = enclose_ratio(u64(min(count, rest)), u64(total))
+  proof fraction.quotient_complement(rest, total)
   if rest < count { bounds.complement() } else { bounds }
+}
+
+fn enclose_ratio(count: u64, total: u64) -> Bounds {
+  proved require count < total
+
+  claim result.encloses(quotient(count, total))
+  claim result.is_impossible() == (count == 0) and not result.is_certain()
+  claim never panics
+
+  (dividend, divisor) = (Magnitude.of(count), Magnitude.of(total))
+  (least, most) = (dividend.over(divisor, :down), dividend.over(divisor, :up))
+  proof {
+    magnitude.whole_number_is_exact(total)
+    magnitude.quotient_is_a_bound(count, divisor, total, :down)
+    magnitude.quotient_is_a_bound(count, divisor, total, :up)
+    magnitude.compares_by_value(most, least)
+    fraction.quotients_compare(1, 1, count, total)
+    fraction.quotients_compare(count, total, 0, 1)
+    point.values_of_ends()
+    fraction.quotients_compare(count, 1, total, 1)
+    prove not magnitude.one.is_below(most)
+    prove not most.is_below(least)
+  }
+
+  enclosing(least, most)
 }
 
 // Returns the narrowest bounds that cover both of these, for a chance that's only known to lie
@@ -230,5 +256,10 @@ pub fn Bounds.rank(self, other: Bounds) -> Ranking {
 fn enclosing(least: Magnitude, most: Magnitude) -> Bounds {
   require not most.is_below(least) and not magnitude.one.is_below(most)
 
+  claim result.lower.value() == least.value() and result.upper.value() == most.value()
+  claim result.is_impossible() == most.is_zero()
+
+  proof point.storing_is_exact(least)
+  proof point.storing_is_exact(most)
   Bounds { lower: Probability.of(least), upper: Probability.of(most) }
 }

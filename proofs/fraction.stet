@@ -462,3 +462,17 @@ pub proof fn blend_grows(p: Fraction, q: Fraction, x: Fraction, y: Fraction) {
   is_a_quotient(x)
   is_a_quotient(y)
 }
+
+pub proof fn multiplies_out(x: Fraction, n: Int, d: Int) {
+  require d > 0
+
+  claim x.is_at_most(quotient(n, d)) == x.times(whole(d)).is_at_most(whole(n))
+  claim quotient(n, d).is_at_most(x) == whole(n).is_at_most(x.times(whole(d)))
+
+  is_a_quotient(x)
+  quotients_multiply(x.numerator, x.denominator, d, 1)
+  quotients_compare(x.numerator, x.denominator, n, d)
+  quotients_compare(n, d, x.numerator, x.denominator)
+  quotients_compare(x.numerator * d, x.denominator, n, 1)
+  quotients_compare(n, 1, x.numerator * d, x.denominator)
+}

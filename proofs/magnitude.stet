@@ -347,3 +347,87 @@ internal proof fn two_halves_fit(a: Magnitude, b: Magnitude, direction: Directio
 
   claim not one.is_below(a.plus(b, direction))
 }
+
+proof fn rounding_adds_one(m: Magnitude, is_inexact: Bool, direction: Direction) {
+  require not m.is_zero(), m.exponent < Int.max_value()
+
+  spec step = Int(is_inexact and direction is :up)
+  claim m.rounded(is_inexact, direction).value() == binary(m.fraction + step, m.exponent - 64)
+
+  fraction.binary_shifts(1 << 63, 1, m.exponent - 64)
+}
+
+// Multiplying a quotient by its divisor gives a number on the right side of the dividend.
+proof fn quotient_is_rounded(a: Magnitude, b: Magnitude, direction: Direction) {
+  require not a.is_zero(), 0 < a.exponent <= 64, b.exponent > 0
+
+  claim direction.leads(a.value(), to: a.over(b, direction).value().times(b.value()))
+  claim if not b.is_below(a) { not one.is_below(a.over(b, direction)) }
+
+  shift = u64(a.fraction >= b.fraction)
+  (high, low): (u64, u64) = (a.fraction >> shift, (a.fraction & shift) << 63)
+  n = if shift == 1 { Int(a.fraction) << 63 } else { Int(a.fraction) << 64 }
+  prove high < b.fraction and high * (1 << 64) + low == n
+  (kept, remainder) = high.div_wide(low, b.fraction)
+  prove kept >= top_bit
+  exponent = a.exponent - b.exponent + shift
+  power = exponent + b.exponent - 128
+  prove a.value() == binary(n, power) by {
+    if shift == 1 {
+      fraction.binary_shifts(a.fraction, 63, power)
+    } else {
+      fraction.binary_shifts(a.fraction, 64, power)
+    }
+  }
+
+  step = Int(remainder != 0 and direction is :up)
+  near = binary(kept + step, exponent - 64)
+  prove direction.leads(a.value(), to: near.times(b.value())) by {
+    fraction.binaries_multiply(kept + step, exponent - 64, b.fraction, b.exponent - 64)
+    fraction.binaries_compare(n, (kept + step) * b.fraction, power)
+    fraction.binaries_compare((kept + step) * b.fraction, n, power)
+  }
+
+  if exponent > zero_exponent {
+    rounding_adds_one(Magnitude { exponent, fraction: kept }, remainder != 0, direction)
+  } else {
+    prove a.over(b, direction) == underflow(direction)
+    underflow_is_rounded(kept, 64, exponent - 64, direction)
+    is_never_negative(b)
+    if direction is :up {
+      fraction.binary_shifts(1, 63, zero_exponent - 63)
+      fraction.binary_shifts(1, zero_exponent - exponent + 64, exponent - 64)
+      shift_of_sum(zero_exponent - exponent, 64)
+      fraction.binaries_compare(kept + step, 1 << (zero_exponent - exponent + 64), exponent - 64)
+      fraction.scaling_keeps_order(near, smallest.value(), b.value())
+    } else {
+      fraction.scaling_keeps_order(zero.value(), near, b.value())
+    }
+  }
+}
+
+// Dividing n by a bound on d, from the other side, gives a bound on n / d.
+internal proof fn quotient_is_a_bound(n: u64, divisor: Magnitude, d: Int, direction: Direction) {
+  require d > 0, divisor.exponent > 0, direction.opposite().leads(whole(d), to: divisor.value())
+
+  answer = Magnitude.of(n).over(divisor, direction)
+  claim direction.leads(quotient(n, d), to: answer.value())
+  claim if whole(n).is_at_most(divisor.value()) { not one.is_below(answer) }
+
+  whole_number_is_exact(n)
+  compares_by_value(divisor, Magnitude.of(n))
+  is_never_negative(answer)
+  fraction.multiplies_out(answer.value(), n, d)
+  fraction.multiplication_commutes(answer.value(), whole(d))
+  fraction.multiplication_commutes(answer.value(), divisor.value())
+  if n == 0 {
+    fraction.multiplying_by_ends(whole(d))
+  } else {
+    quotient_is_rounded(Magnitude.of(n), divisor, direction)
+    if direction is :up {
+      fraction.scaling_keeps_order(divisor.value(), whole(d), answer.value())
+    } else {
+      fraction.scaling_keeps_order(whole(d), divisor.value(), answer.value())
+    }
+  }
+}
