@@ -15,6 +15,7 @@ pub type Probability = point.Probability
 
 // The true chance of an event is at least `lower` and at most `upper`.
 pub type Bounds { pub readonly lower: Probability, pub readonly upper: Probability }
+  claim not @upper.is_below(@lower)
 
 // A number of years, trials or events.
 pub type Count = Int where it >= 0
@@ -140,6 +141,7 @@ pub fn Bounds.complement(self) -> Bounds {
   claim never panics
   claim terminates
 
+  proof point.complement_reverses_order(@upper, @lower)
   Bounds { lower: @upper.complement(), upper: @lower.complement() }
 }
 
@@ -163,6 +165,7 @@ pub fn Bounds.both(self, other: Bounds) -> Bounds {
   claim never panics
   claim terminates
 
+  proof point.products_are_in_order(@lower, other.lower, @upper, other.upper)
   Bounds { lower: @lower.times(other.lower, :down), upper: @upper.times(other.upper, :up) }
 }
 
@@ -259,7 +262,12 @@ fn enclosing(least: Magnitude, most: Magnitude) -> Bounds {
   claim result.lower.value() == least.value() and result.upper.value() == most.value()
   claim result.is_impossible() == most.is_zero()
 
-  proof point.storing_is_exact(least)
-  proof point.storing_is_exact(most)
+  proof {
+    point.storing_is_exact(least)
+    point.storing_is_exact(most)
+    magnitude.compares_by_value(most, least)
+    point.compares_by_value(Probability.of(most), Probability.of(least))
+  }
+
   Bounds { lower: Probability.of(least), upper: Probability.of(most) }
 }

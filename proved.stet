@@ -43,6 +43,33 @@ pub proof fn ranks_only_without_overlap(a: Bounds, b: Bounds) {
   compares_by_value(b.upper, a.lower)
 }
 
+// A design is never ranked as safer unless it truly is.
+pub proof fn ranking_is_true(a: Bounds, b: Bounds, x: Fraction, y: Fraction) {
+  require a.encloses(x), b.encloses(y)
+
+  claim if a.rank(b) is :less_likely { x.is_below(y) }
+  claim if a.rank(b) is :more_likely { y.is_below(x) }
+
+  ranks_only_without_overlap(a, b)
+}
+
+// A lower bound is never above its upper one, so no claim about what bounds enclose is empty.
+pub proof fn bounds_enclose_their_ends(event: Bounds) {
+  claim event.encloses(event.lower.value()) and event.encloses(event.upper.value())
+
+  compares_by_value(event.upper, event.lower)
+}
+
+// A possible event is never reported as impossible, or an unsure one as certain.
+pub proof fn sure_events_are_truly_sure(event: Bounds, x: Fraction) {
+  require event.encloses(x)
+
+  claim if event.is_impossible() { x == whole(0) }
+  claim if event.is_certain() { x == whole(1) }
+
+  sure_events_have_sure_values(event)
+}
+
 // The operations' claims use these two methods, so this says what they mean.
 pub proof fn sure_events_have_sure_values(event: Bounds) {
   claim event.is_impossible() == (event.upper.value() == whole(0))

@@ -63,7 +63,8 @@ pub fn at_least_using(needed: Count, events: [Bounds], edit scratch: [Probabilit
   lower = tally(events, counts_misses, :down, edit scratch[..size])
   upper = tally(events, counts_misses, :up, edit scratch[..size])
   proof rounded_totals_count_sure_events(events)
-  proof tallies_enclose(lower, upper, needed, events, counts_misses)
+  proof tallies_are_in_order(lower, upper, size, events, counts_misses)
+  proof tallies_enclose(Bounds { lower, upper }, needed, events, counts_misses)
   if counts_misses { Bounds { lower, upper }.complement() } else { Bounds { lower, upper } }
 }
 

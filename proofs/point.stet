@@ -111,6 +111,25 @@ internal proof fn product_is_a_bound(
   }
 }
 
+internal proof fn products_are_in_order(
+  a: Probability,
+  b: Probability,
+  c: Probability,
+  d: Probability,
+) {
+  require not c.is_below(a), not d.is_below(b)
+
+  claim not c.times(d, :up).is_below(a.times(b, :down))
+
+  value_from_tail(a)
+  value_from_tail(b)
+  compares_by_value(c, a)
+  compares_by_value(d, b)
+  product_is_rounded(a, b, :down)
+  product_is_a_bound(c, d, a.value(), b.value(), :up)
+  compares_by_value(c.times(d, :up), a.times(b, :down))
+}
+
 proof fn product_is_rounded(a: Probability, b: Probability, direction: Direction) {
   claim direction.leads(a.value().times(b.value()), to: a.times(b, direction).value())
 

@@ -228,32 +228,46 @@ proof fn sure_answers_enclose(needed: Int, events: [Bounds]) {
   }
 }
 
-proof fn tallies_enclose_one(
-  answer: Bounds,
+spec fn counted_event(event: Bounds, counts_misses: Bool) -> Bounds {
+  if counts_misses { event.complement() } else { event }
+}
+
+// Whether these are what `tally` gives in its two directions.
+spec fn are_tallies(
+  lower: Probability,
+  upper: Probability,
+  size: Int,
+  events: [Bounds],
+  counts_misses: Bool,
+) -> Bool {
+  is_tally(lower, size, counted_values(events, counts_misses, :down), events.size, :down)
+    and is_tally(upper, size, counted_values(events, counts_misses, :up), events.size, :up)
+}
+
+// `counted` is the true chances of what's being counted, whether that's hits or misses.
+proof fn tallies_bound_the_truth(
+  lower: Probability,
+  upper: Probability,
   size: Int,
   events: [Bounds],
   counts_misses: Bool,
   counted: [Fraction],
 ) {
+  require are_tallies(lower, upper, size, events, counts_misses), counted.size == events.size
+  require every i in 0..events.size { counted_event(events[i], counts_misses).encloses(counted[i]) }
+
+  truth = chance_of_at_least(size, counted, events.size)
+  claim lower.value().is_at_most(truth) and truth.is_at_most(upper.value())
+
   least = counted_values(events, counts_misses, :down)
   most = counted_values(events, counts_misses, :up)
-
-  require is_tally(answer.lower, size, least, events.size, :down)
-  require is_tally(answer.upper, size, most, events.size, :up)
-  require counted.size == events.size
-  require every i in 0..events.size {
-    (if counts_misses { events[i].complement() } else { events[i] }).encloses(counted[i])
-  }
-
-  claim answer.encloses(chance_of_at_least(size, counted, events.size))
-
   prove every i in 0..events.size {
     least[i].is_chance()
       and most[i].is_chance()
       and least[i].is_at_most(counted[i])
       and counted[i].is_at_most(most[i])
   } by {
-    event = if counts_misses { events[i].complement() } else { events[i] }
+    event = counted_event(events[i], counts_misses)
     point.value_from_tail(event.lower)
     point.value_from_tail(event.upper)
     unfold event.encloses(counted[i])
@@ -261,24 +275,40 @@ proof fn tallies_enclose_one(
 
   likelier_events_raise_the_answer(size, least, counted, events.size)
   likelier_events_raise_the_answer(size, counted, most, events.size)
-  unfold is_tally(answer.lower, size, least, events.size, :down)
-  unfold is_tally(answer.upper, size, most, events.size, :up)
+  unfold is_tally(lower, size, least, events.size, :down)
+  unfold is_tally(upper, size, most, events.size, :up)
 }
 
-proof fn tallies_enclose(
+proof fn tallies_are_in_order(
   lower: Probability,
   upper: Probability,
-  needed: Int,
+  size: Int,
   events: [Bounds],
   counts_misses: Bool,
 ) {
+  require are_tallies(lower, upper, size, events, counts_misses)
+
+  claim not upper.is_below(lower)
+
+  least = counted_values(events, counts_misses, :down)
+  prove every i in 0..events.size {
+    counted_event(events[i], counts_misses).encloses(least[i])
+  } by {
+    event = counted_event(events[i], counts_misses)
+    point.compares_by_value(event.upper, event.lower)
+    unfold event.encloses(least[i])
+  }
+
+  tallies_bound_the_truth(lower, upper, size, events, counts_misses, least)
+  point.compares_by_value(upper, lower)
+}
+
+proof fn tallies_enclose(counted: Bounds, needed: Int, events: [Bounds], counts_misses: Bool) {
   size = if counts_misses { events.size - needed + 1 } else { needed }
 
-  require is_tally(lower, size, counted_values(events, counts_misses, :down), events.size, :down)
-  require is_tally(upper, size, counted_values(events, counts_misses, :up), events.size, :up)
+  require are_tallies(counted.lower, counted.upper, size, events, counts_misses)
 
-  counted = Bounds { lower, upper }
-  answer = if counts_misses { counted.complement() } else { counted }
+  answer = counted_event(counted, counts_misses)
   claim encloses_at_least(answer, needed, events)
 
   prove every chances: List<Fraction> {
@@ -288,10 +318,11 @@ proof fn tallies_enclose(
   } by {
     if counts_misses {
       misses = chances.map(x => x.complement())
-      tallies_enclose_one(counted, size, events, true, misses)
+      tallies_bound_the_truth(counted.lower, counted.upper, size, events, true, misses)
+      unfold counted.encloses(chance_of_at_least(size, misses, events.size))
       misses_give_the_complement(needed, chances, misses, events.size)
     } else {
-      tallies_enclose_one(counted, size, events, false, chances)
+      tallies_bound_the_truth(counted.lower, counted.upper, size, events, false, chances)
     }
   }
 }
