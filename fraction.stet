@@ -25,6 +25,13 @@ pub spec fn binary(n: Int, power: Int) -> Fraction {
   quotient(n * pow2(power), pow2(-power))
 }
 
+// The number that a finite float's bits stand for in IEEE 754, without its sign.
+pub spec fn size_of_float(x: F64) -> Fraction {
+  opaque
+  (biased, digits) = (x.bits() / (1 << 52) % (1 << 11), x.bits() % (1 << 52))
+  if biased == 0 { binary(digits, -1074) } else { binary((1 << 52) + digits, biased - 1075) }
+}
+
 pub spec fn Fraction.is_at_most(self, other: Fraction) -> Bool {
   opaque
   @numerator * other.denominator <= other.numerator * @denominator

@@ -147,9 +147,13 @@ internal fn power_of_ten(n: Int, direction: Direction) -> Magnitude {
 
 // Returns the nearest F64 in this direction, for a number up to 1.
 internal fn Magnitude.to_float(self, direction: Direction) -> F64 {
+  proved require not one.is_below(self)
+
   // An F64 keeps 53 bits, and none that's worth less than 2^-1074.
   last_place = max(@exponent - 53, -1074)
-  F64(@in_units_of(last_place, direction)).ldexp(last_place)
+
+  // The 53rd bit is implied in a float. Here it adds one to the exponent, as a carry past it does.
+  F64.from_bits((u64(last_place + 1074) << 52) + @in_units_of(last_place, direction))
 }
 
 // Divides by 2^place, and rounds to a whole number.

@@ -101,6 +101,17 @@ internal proof fn whole_number_is_exact(n: u64) {
   }
 }
 
+internal proof fn scaled_number_is_exact(n: u64, place: Int) {
+  require n > 0, -1074 <= place <= 0
+
+  claim Magnitude(Magnitude.of(n).exponent + place, Magnitude.of(n).fraction).value()
+    == binary(n, place)
+
+  shift = n.leading_zeros()
+  prove Magnitude.of(n).fraction == Int(n) << shift
+  fraction.binary_shifts(n, shift, place - shift)
+}
+
 proof fn product_bits(a: Magnitude, b: Magnitude, direction: Direction) {
   require not a.is_zero(), not b.is_zero(), a.exponent + b.exponent < Int.max_value()
 
@@ -430,4 +441,48 @@ internal proof fn quotient_is_a_bound(n: u64, divisor: Magnitude, d: Int, direct
       fraction.scaling_keeps_order(whole(d), divisor.value(), answer.value())
     }
   }
+}
+
+internal proof fn units_are_a_bound(m: Magnitude, place: Int, direction: Direction) {
+  require -1074 <= place <= 0, m.exponent <= place + 63
+
+  units = m.in_units_of(place, direction)
+  claim direction.leads(m.value(), to: binary(units, place))
+  claim is_cut_from(units, m.fraction, 1 << (64 + place - m.exponent), direction)
+  claim if direction is :up { (units == 0) == m.is_zero() }
+
+  distance = 64 + place - m.exponent
+  shift_splits(m.fraction, distance)
+  fraction.binary_shifts(units, distance, m.exponent - 64)
+  fraction.binaries_compare(Int(units) << distance, m.fraction, m.exponent - 64)
+  fraction.binaries_compare(m.fraction, Int(units) << distance, m.exponent - 64)
+}
+
+proof fn size_of_float_bits(units: u64, place: Int) {
+  require -1074 <= place <= 0, units <= 1 << 53, units >= 1 << 52 or place == -1074
+
+  bits = u64(((place + 1074) << 52) + units)
+  claim fraction.size_of_float(F64.from_bits(bits)) == binary(units, place)
+
+  prove F64.from_bits(bits).bits() == bits
+  unfold fraction.size_of_float(F64.from_bits(bits))
+  fraction.binary_shifts(1 << 52, 1, place)
+}
+
+internal proof fn float_is_a_bound(m: Magnitude, direction: Direction) {
+  require not one.is_below(m)
+
+  x = m.to_float(direction)
+  claim 0.0 <= x <= 1.0
+  claim direction.leads(m.value(), to: fraction.size_of_float(x))
+  claim if direction is :up { (x == 0.0) == m.is_zero() } else { (x == 1.0) == (m == one) }
+
+  place = max(m.exponent - 53, -1074)
+  units = m.in_units_of(place, direction)
+  units_are_a_bound(m, place, direction)
+  prove units <= 1 << 53 and (units >= 1 << 52 or place == -1074)
+  size_of_float_bits(units, place)
+  bits = u64(((place + 1074) << 52) + units)
+  prove bits <= 0x3ff << 52
+  prove if direction is :down { (bits == 0x3ff << 52) == (m == one) }
 }
