@@ -77,7 +77,7 @@ pub spec fn Fraction.blend(self, if_so: Fraction, if_not: Fraction) -> Fraction 
 // Whether two numbers differ by at most this many parts in 2^63 of the larger one.
 pub spec fn Fraction.is_near(self, other: Fraction, parts: Int) -> Bool {
   opaque
-  kept = quotient((1 << 63) - parts, 1 << 63)
+  kept = all_but(parts)
   whole(0).is_at_most(self)
     and whole(0).is_at_most(other)
     and @times(kept).is_at_most(other)
@@ -88,3 +88,5 @@ pub spec fn Fraction.is_near(self, other: Fraction, parts: Int) -> Bool {
 pub spec fn Fraction.either(self, other: Fraction) -> Fraction {
   @complement().times(other.complement()).complement()
 }
+
+pub spec fn all_but(parts: Int) -> Fraction { quotient((1 << 63) - parts, 1 << 63) }

@@ -55,9 +55,18 @@ internal fn Magnitude.of(n: u64) -> Magnitude {
 
 internal spec fn Magnitude.value(self) -> Fraction { binary(@fraction, @exponent - 64) }
 
-// Whether this number is on that side of the truth, and within one part in 2^63 of it.
+// Whether this number is on that side of the truth, and within this many parts in 2^63 of it.
+internal spec fn Magnitude.approximates(
+  self,
+  truth: Fraction,
+  direction: Direction,
+  parts: Int,
+) -> Bool {
+  direction.leads(truth, to: @value()) and @value().is_near(truth, parts)
+}
+
 internal spec fn Magnitude.is_rounded_from(self, truth: Fraction, direction: Direction) -> Bool {
-  direction.leads(truth, to: @value()) and @value().is_near(truth, 1)
+  @approximates(truth, direction, parts: 1)
 }
 
 internal fn Magnitude.is_zero(self) -> Bool { @fraction == 0 }
@@ -67,9 +76,16 @@ internal fn Magnitude.is_below(self, other: Magnitude) -> Bool {
 }
 
 internal inline fn Magnitude.times(self, other: Magnitude, direction: Direction) -> Magnitude {
+  proved require @exponent + other.exponent < Int.max_value()
+
   claim if direction is :up { result.is_zero() == (@is_zero() or other.is_zero()) }
   claim if not one.is_below(other) { not @is_below(result) }
   claim if not one.is_below(self) { not other.is_below(result) }
+  claim if @exponent > 0 and other.exponent > 0 {
+    -1 <= result.exponent - @exponent - other.exponent <= 0
+  }
+
+  claim never panics
 
   high = @fraction.mul_high(other.fraction)
   if high == 0 { return zero }
@@ -86,6 +102,9 @@ internal inline fn Magnitude.times(self, other: Magnitude, direction: Direction)
 
 internal fn Magnitude.over(self, divisor: Magnitude, direction: Direction) -> Magnitude {
   require not divisor.is_zero()
+  proved require @is_zero() or 0 < @exponent <= 64, divisor.exponent > 0
+
+  claim never panics
 
   if @is_zero() { return zero }
 
@@ -100,6 +119,10 @@ internal fn Magnitude.over(self, divisor: Magnitude, direction: Direction) -> Ma
 }
 
 internal inline fn Magnitude.plus(self, other: Magnitude, direction: Direction) -> Magnitude {
+  proved require @exponent <= 1, other.exponent <= 1
+
+  claim never panics
+
   (larger, smaller) = if @exponent < other.exponent { (other, self) } else { (self, other) }
   (aligned, is_inexact) = shift_right(smaller.fraction, larger.exponent - smaller.exponent)
 
@@ -132,12 +155,29 @@ internal fn Magnitude.exactly_from_one(self) -> Magnitude {
   Magnitude { exponent: rest.exponent - 64, fraction: rest.fraction }
 }
 
+// Up to here, the error in a power of ten stays under two fifths.
+internal const largest_power_of_ten = 1_200_000_000_000_000_000
+
+internal spec fn Magnitude.is_power_of_ten(self, n: Int, direction: Direction) -> Bool {
+  @approximates(whole(pow10(n)), direction, parts: max(3 * n - 1, 0))
+    and 3 * n < @exponent <= max(7 * n - 1, 1)
+}
+
 // Returns a bound on 10^n. It's exact up to 10^27, and past that may not be the nearest bound.
 internal fn power_of_ten(n: Int, direction: Direction) -> Magnitude {
   require n >= 0
+  proved require n <= largest_power_of_ten
 
+  claim result.is_power_of_ten(n, direction)
+  claim never panics
+
+  proof one_is_a_power_of_ten(direction)
   var total = one
   for bit in reverse 0..u64(n).bit_width() {
+    invariant total.is_power_of_ten(n >> bit, direction)
+
+    prove n >> bit == 2 * (n >> (bit + 1)) + ((n >> bit) & 1) and 0 < n >> bit <= n
+    proof next_powers_of_ten(total, n >> (bit + 1), direction)
     total = total.times(total, direction)
     if ((n >> bit) & 1) == 1 { total = total.times(Magnitude.of(10), direction) }
   }

@@ -75,6 +75,8 @@ fn digits_from_one(digits: Str) -> Text {
 
 // Encloses 0.digits / 10^zeros, given that it's at most a half and that its last digit isn't 0.
 fn enclose_digits(digits: Str, zeros: Int) -> Bounds {
+  proved require zeros >= 0, zeros + digits.size <= magnitude.largest_power_of_ten
+
   start = digits.bytes.skip(0, "0")
   end = min(start + digits_in_word, digits.size)
   least = digits.slice(start, end)?.to_u64() else panic("up to 19 digits fit in a word")

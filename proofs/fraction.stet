@@ -476,3 +476,107 @@ pub proof fn multiplies_out(x: Fraction, n: Int, d: Int) {
   quotients_compare(x.numerator * d, x.denominator, n, 1)
   quotients_compare(n, 1, x.numerator * d, x.denominator)
 }
+
+pub proof fn multiplication_associates(x: Fraction, y: Fraction, z: Fraction) {
+  claim x.times(y).times(z) == x.times(y.times(z))
+
+  (a, b, c) = (x.numerator, y.numerator, z.numerator)
+  (d, e, f) = (x.denominator, y.denominator, z.denominator)
+  is_a_quotient(x)
+  is_a_quotient(y)
+  is_a_quotient(z)
+  quotients_multiply(a, d, b, e)
+  quotients_multiply(b, e, c, f)
+  quotients_multiply(a * b, d * e, c, f)
+  quotients_multiply(a, d, b * c, e * f)
+}
+
+pub proof fn product_is_not_negative(x: Fraction, y: Fraction) {
+  require whole(0).is_at_most(x), whole(0).is_at_most(y)
+
+  claim whole(0).is_at_most(x.times(y))
+
+  products_keep_order(whole(0), whole(0), x, y)
+  multiplying_by_ends(whole(0))
+}
+
+// Losing `parts` at once leaves no more than losing j and then k.
+proof fn losses_add(x: Fraction, j: Int, k: Int, parts: Int) {
+  require whole(0).is_at_most(x), 0 <= j, 0 <= k, j + k <= parts
+
+  claim x.times(all_but(parts)).is_at_most(x.times(all_but(j)).times(all_but(k)))
+
+  all = 1 << 63
+  mul_nonnegative(j, k)
+  quotients_multiply(all - j, all, all - k, all)
+  quotients_compare(all - parts, all, (all - j) * (all - k), all * all)
+  scaling_keeps_order(all_but(parts), all_but(j).times(all_but(k)), x)
+  multiplication_commutes(x, all_but(parts))
+  multiplication_commutes(x, all_but(j).times(all_but(k)))
+  multiplication_associates(x, all_but(j), all_but(k))
+}
+
+pub proof fn is_near_itself(x: Fraction) {
+  require whole(0).is_at_most(x)
+
+  claim x.is_near(x, 0)
+
+  quotients_are_equal(1 << 63, 1 << 63, 1, 1)
+  multiplying_by_ends(x)
+  unfold x.is_near(x, 0)
+}
+
+pub proof fn errors_add(x: Fraction, y: Fraction, z: Fraction, j: Int, k: Int, parts: Int) {
+  require x.is_near(y, j), y.is_near(z, k), 0 <= j, 0 <= k, j + k <= parts <= 1 << 63
+
+  claim x.is_near(z, parts)
+
+  unfold x.is_near(y, j)
+  unfold y.is_near(z, k)
+  unfold x.is_near(z, parts)
+  quotients_compare(0, 1, (1 << 63) - j, 1 << 63)
+  quotients_compare(0, 1, (1 << 63) - k, 1 << 63)
+  scaling_keeps_order(x.times(all_but(j)), y, all_but(k))
+  scaling_keeps_order(z.times(all_but(k)), y, all_but(j))
+  losses_add(x, j, k, parts)
+  losses_add(z, k, j, parts)
+}
+
+proof fn scaling_keeps_error(x: Fraction, y: Fraction, factor: Fraction, parts: Int) {
+  require x.is_near(y, parts), whole(0).is_at_most(factor)
+
+  claim x.times(factor).is_near(y.times(factor), parts)
+
+  kept = all_but(parts)
+  unfold x.is_near(y, parts)
+  unfold x.times(factor).is_near(y.times(factor), parts)
+  product_is_not_negative(x, factor)
+  product_is_not_negative(y, factor)
+  scaling_keeps_order(x.times(kept), y, factor)
+  scaling_keeps_order(y.times(kept), x, factor)
+  multiplication_commutes(kept, factor)
+  multiplication_associates(x, kept, factor)
+  multiplication_associates(x, factor, kept)
+  multiplication_associates(y, kept, factor)
+  multiplication_associates(y, factor, kept)
+}
+
+pub proof fn errors_multiply(a: Fraction, b: Fraction, x: Fraction, y: Fraction, j: Int, k: Int) {
+  require a.is_near(x, j), b.is_near(y, k), 0 <= j, 0 <= k, j + k <= 1 << 63
+
+  claim a.times(b).is_near(x.times(y), j + k)
+
+  unfold a.is_near(x, j)
+  unfold b.is_near(y, k)
+  scaling_keeps_error(a, x, b, j)
+  scaling_keeps_error(b, y, x, k)
+  multiplication_commutes(x, b)
+  multiplication_commutes(x, y)
+  errors_add(a.times(b), x.times(b), x.times(y), j, k, j + k)
+}
+
+pub proof fn wholes_multiply(n: Int, m: Int) {
+  claim whole(n).times(whole(m)) == whole(n * m)
+
+  quotients_multiply(n, 1, m, 1)
+}

@@ -149,7 +149,9 @@ internal proof fn product_is_rounded(a: Magnitude, b: Magnitude, direction: Dire
 
   spec truth = a.value().times(b.value())
   claim direction.leads(truth, to: a.times(b, direction).value())
-  claim a.times(b, direction).value().is_near(truth, 1) or is_too_small(truth)
+  claim if a.is_zero() or b.is_zero() or a.exponent + b.exponent > zero_exponent + 1 {
+    a.times(b, direction).value().is_near(truth, 1)
+  }
 
   n = Int(a.fraction) * Int(b.fraction)
   power = a.exponent + b.exponent - 128
@@ -172,10 +174,6 @@ internal proof fn product_is_rounded(a: Magnitude, b: Magnitude, direction: Dire
   }
 }
 
-internal spec fn is_too_small(x: Fraction) -> Bool {
-  whole(0).is_below(x) and x.is_below(smallest.value())
-}
-
 proof fn zero_is_exact(power: Int) {
   claim zero.value() == binary(0, power) and zero.value().is_near(zero.value(), 1)
 
@@ -188,7 +186,6 @@ proof fn underflow_is_rounded(n: Int, width: Int, power: Int, direction: Directi
   require width >= 0, 0 < n < 1 << width, power + width <= zero_exponent
 
   claim direction.leads(binary(n, power), to: underflow(direction).value())
-  claim is_too_small(binary(n, power))
 
   shift = zero_exponent - power
   fraction.binary_shifts(1, 63, zero_exponent - 63)
@@ -485,4 +482,71 @@ internal proof fn float_is_a_bound(m: Magnitude, direction: Direction) {
   bits = u64(((place + 1074) << 52) + units)
   prove bits <= 0x3ff << 52
   prove if direction is :down { (bits == 0x3ff << 52) == (m == one) }
+}
+
+// A product has the errors of both of its factors, and one more rounding.
+internal proof fn product_adds_errors(
+  a: Magnitude,
+  b: Magnitude,
+  x: Fraction,
+  y: Fraction,
+  direction: Direction,
+  j: Int,
+  k: Int,
+  parts: Int,
+) {
+  require a.approximates(x, direction, j), b.approximates(y, direction, k)
+  require 0 <= j, 0 <= k, j + k < parts <= 1 << 63, a.exponent + b.exponent < Int.max_value()
+  require a.is_zero() or b.is_zero() or a.exponent + b.exponent > zero_exponent + 1
+
+  claim a.times(b, direction).approximates(x.times(y), direction, parts)
+
+  unfold a.value().is_near(x, j)
+  unfold b.value().is_near(y, k)
+  product_is_a_bound(a, b, x, y, direction)
+  product_is_rounded(a, b, direction)
+  fraction.errors_multiply(a.value(), b.value(), x, y, j, k)
+  fraction.errors_add(
+    a.times(b, direction).value(),
+    a.value().times(b.value()),
+    x.times(y),
+    1,
+    j + k,
+    parts,
+  )
+}
+
+proof fn one_is_a_power_of_ten(direction: Direction) {
+  claim one.is_power_of_ten(0, direction)
+
+  values_of_constants()
+  is_never_negative(one)
+  fraction.is_near_itself(whole(1))
+}
+
+proof fn next_powers_of_ten(total: Magnitude, n: Int, direction: Direction) {
+  require total.is_power_of_ten(n, direction), 0 <= 2 * n <= largest_power_of_ten
+
+  square = total.times(total, direction)
+  claim if n > 0 { square.is_power_of_ten(2 * n, direction) }
+  claim square.times(Magnitude.of(10), direction).is_power_of_ten(2 * n + 1, direction)
+
+  (ten, power, parts) = (Magnitude.of(10), whole(pow10(n)), max(3 * n - 1, 0))
+  whole_number_is_exact(10)
+  is_never_negative(ten)
+  fraction.is_near_itself(whole(10))
+  pow10_of_sum(n, n)
+  fraction.wholes_multiply(pow10(n), pow10(n))
+  fraction.wholes_multiply(pow10(2 * n), 10)
+  product_adds_errors(total, total, power, power, direction, parts, parts, 2 * parts + 1)
+  product_adds_errors(
+    square,
+    ten,
+    whole(pow10(2 * n)),
+    whole(10),
+    direction,
+    2 * parts + 1,
+    0,
+    6 * n + 2,
+  )
 }
