@@ -25,6 +25,12 @@ pub spec fn binary(n: Int, power: Int) -> Fraction {
   quotient(n * pow2(power), pow2(-power))
 }
 
+// Returns n * 10^power.
+pub spec fn scientific(n: Int, power: Int) -> Fraction {
+  opaque
+  quotient(n * pow10(power), pow10(-power))
+}
+
 // The number that a finite float's bits stand for in IEEE 754, without its sign.
 pub spec fn size_of_float(x: F64) -> Fraction {
   opaque

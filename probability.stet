@@ -5,9 +5,9 @@
 
 pub module
 
-part several, floats, reading, writing, proofs/several
+part several, floats, reading, writing, proofs/several, proofs/digits, proofs/reading
 
-import ./fraction { Fraction, quotient, whole }
+import ./fraction { Fraction, quotient, scientific, whole }
 import ./magnitude { Magnitude }
 import ./point
 
@@ -42,10 +42,20 @@ internal spec fn Bounds.encloses(self, chance: Fraction) -> Bool {
   opaque
 
   claim if result { chance.is_chance() }
+  claim if result and @is_impossible() { chance == whole(0) }
+  claim if result and @is_certain() { chance == whole(1) }
 
+  point.values_of_ends()
   point.value_from_tail(@lower)
   point.value_from_tail(@upper)
   @lower.value().is_at_most(chance) and chance.is_at_most(@upper.value())
+}
+
+// Whether these bounds enclose the chance, and say "impossible" or "certain" exactly if it is.
+internal spec fn Bounds.stands_for(self, chance: Fraction) -> Bool {
+  @encloses(chance)
+    and @is_impossible() == (chance == whole(0))
+    and @is_certain() == (chance == whole(1))
 }
 
 pub fn Bounds.exactly(chance: Probability) -> Bounds { Bounds { lower: chance, upper: chance } }
@@ -261,6 +271,7 @@ fn enclosing(least: Magnitude, most: Magnitude) -> Bounds {
 
   claim result.lower.value() == least.value() and result.upper.value() == most.value()
   claim result.is_impossible() == most.is_zero()
+  claim if least.is_zero() { result.lower == Probability.zero() }
 
   proof {
     point.storing_is_exact(least)

@@ -8,9 +8,15 @@ const digits_in_word = 19
 // far below the smallest probability, however many digits come before it.
 const farthest_exponent = 1_000_000_000_000_000_000
 
+// With this many zeros after its point, a number is below the smallest probability.
+const vanishing_zeros = 900_000_000_000_000_000
+
 // Reads a decimal such as "0.25", "3e-400" or "0.9999999999999999999999", or a complement such as
 // "1 - 1e-30". It may have any number of digits, and the bounds enclose exactly what's written.
 pub fn parse(text: Str) -> Bounds fails Invalid {
+  claim never panics
+  claim terminates
+
   (before, after) = text.cut('-')
   if before.trim() == "1" and after is some(risk) { return parse_signed(risk.trim()).complement() }
   parse_signed(text.trim())
@@ -24,29 +30,53 @@ fn parse_signed(text: Str) -> Bounds fails Invalid {
 }
 
 fn parse_unsigned(text: Str) -> Bounds fails Invalid {
-  (number, exponent_text) = if text.has('E') { text.cut('E') } else { text.cut('e') }
+  (decimal, exponent_text) = if text.has('E') { text.cut('E') } else { text.cut('e') }
   exponent = if exponent_text is some(written) { parse_exponent(written) } else { 0 }
-  (whole, fraction) = number.cut('.')
-  all_digits = whole + (fraction else "")
+  (before, after) = decimal.cut('.')
+  all_digits = before + (after else "")
   if not is_digits(all_digits) { fail :not_a_number }
 
+  enclose_scientific(all_digits, exponent - (after else "").size)
+}
+
+// Encloses all_digits * 10^power.
+fn enclose_scientific(all_digits: Str, power: Int) -> Bounds fails Invalid {
+  proved require are_digits(all_digits), power.abs() <= farthest_exponent + all_digits.size
+
+  spec truth = scientific(number(all_digits), power)
+  claim succeeds == truth.is_chance()
+  claim if succeeds { result.stands_for(truth) }
+  claim if succeeds and power + all_digits.size <= -vanishing_zeros {
+    result.lower == Probability.zero()
+  }
+
+  claim never panics
+
   digits = all_digits.trim_chars("0")
+  proof trimming_zeros(all_digits, power)
+  proof fraction.sign_of_scientific(number(all_digits), power)
+  proof sure_events_stand_for_ends()
   if digits.is_empty() { return impossible() }
 
   // The number is 0.digits, with this many zeros after the point.
-  zeros = all_digits.bytes.skip(0, "0") - whole.size - exponent
+  zeros = all_digits.bytes.skip(0, "0") - all_digits.size - power
+  proof size_of_decimal(digits, zeros)
   if zeros == -1 and digits == "1" { return certain() }
   if zeros < 0 { fail :out_of_range }
 
   // The digits are subtracted from 1 before anything is rounded, so a run of nines loses nothing.
   if zeros == 0 and digits[0] >= '5' {
-    return enclose_digits(digits_from_one(digits), 0).complement()
+    rest = digits_from_one(digits)
+    proof complement_of_decimal(digits, rest)
+    return enclose_digits(rest, 0).complement()
   }
 
   enclose_digits(digits, zeros)
 }
 
 fn parse_exponent(text: Str) -> Int fails Invalid {
+  claim if succeeds { result.abs() <= farthest_exponent }
+
   (is_negative, digits) = split_sign(text)
   if not is_digits(digits) { fail :not_a_number }
 
@@ -64,8 +94,21 @@ fn is_digits(text: Str) -> Bool {
 
 // Returns the digits of 1 - 0.digits, given that the last one isn't 0.
 fn digits_from_one(digits: Str) -> Text {
+  spec is_decimal = are_digits(digits) and digits.size > 0 and digits[digits.size - 1] != '0'
+  claim if is_decimal {
+    are_digits(result)
+      and result.size == digits.size
+      and number(result) + number(digits) == pow10(digits.size)
+  }
+
   var rest = ""
   for at, digit in digits.bytes {
+    invariant if is_decimal {
+      are_digits(rest)
+        and rest.size == at
+        and number(rest) + number(digits.bytes[..at]) == pow10(at) - Int(at < digits.size)
+    }
+
     from = if at == digits.size - 1 { 10 } else { 9 }
     rest.add_int(from - Int(digit - '0'))
   }
@@ -73,16 +116,22 @@ fn digits_from_one(digits: Str) -> Text {
   rest
 }
 
-// Encloses 0.digits / 10^zeros, given that it's at most a half and that its last digit isn't 0.
+// Encloses 0.digits / 10^zeros, given that it's above 0 and at most a half.
 fn enclose_digits(digits: Str, zeros: Int) -> Bounds {
   proved require zeros >= 0, zeros + digits.size <= magnitude.largest_power_of_ten
+  proved require are_digits(digits), 0 < 2 * number(digits) <= pow10(zeros + digits.size)
+
+  claim result.encloses(after_point(digits, zeros))
+  claim if zeros >= vanishing_zeros { result.lower == Probability.zero() }
+  claim never panics
 
   start = digits.bytes.skip(0, "0")
   end = min(start + digits_in_word, digits.size)
+  proof leading_digits_enclose(digits, zeros, start, end)
   least = digits.slice(start, end)?.to_u64() else panic("up to 19 digits fit in a word")
   most = least + u64(end < digits.size)
-  enclosing(
-    Magnitude.of(least).over(magnitude.power_of_ten(zeros + end, :up), :down),
-    Magnitude.of(most).over(magnitude.power_of_ten(zeros + end, :down), :up),
-  )
+  larger = magnitude.power_of_ten(zeros + end, :up)
+  smaller = magnitude.power_of_ten(zeros + end, :down)
+  proof quotients_enclose(least, most, zeros + end, smaller, larger)
+  enclosing(Magnitude.of(least).over(larger, :down), Magnitude.of(most).over(smaller, :up))
 }

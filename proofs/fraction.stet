@@ -580,3 +580,55 @@ pub proof fn wholes_multiply(n: Int, m: Int) {
 
   quotients_multiply(n, 1, m, 1)
 }
+
+pub proof fn scientific_is_quotient(n: Int, power: Int) {
+  claim scientific(n, power)
+    == if power <= 0 { quotient(n, pow10(-power)) } else { whole(n * pow10(power)) }
+}
+
+// Zeros can be moved between a number and its exponent.
+pub proof fn scientific_shifts(n: Int, shift: Int, power: Int) {
+  require shift >= 0
+
+  claim scientific(n * pow10(shift), power) == scientific(n, power + shift)
+
+  if power >= 0 {
+    pow10_of_sum(power, shift)
+  } else if power + shift >= 0 {
+    pow10_of_sum(-power, power + shift)
+  } else {
+    pow10_of_sum(shift, -power - shift)
+  }
+
+  quotients_are_equal(
+    n * pow10(shift) * pow10(power),
+    pow10(-power),
+    n * pow10(power + shift),
+    pow10(-power - shift),
+  )
+}
+
+pub proof fn scientifics_compare(n: Int, m: Int, power: Int) {
+  claim scientific(n, power).is_at_most(scientific(m, power)) == (n <= m)
+
+  quotients_compare(n * pow10(power), pow10(-power), m * pow10(power), pow10(-power))
+}
+
+pub proof fn sign_of_scientific(n: Int, power: Int) {
+  claim scientific(n, power).is_at_most(whole(0)) == (n <= 0)
+  claim whole(0).is_at_most(scientific(n, power)) == (n >= 0)
+
+  quotients_compare(n * pow10(power), pow10(-power), 0, 1)
+  quotients_compare(0, 1, n * pow10(power), pow10(-power))
+}
+
+// A number that's near a whole one is at least its share of it.
+pub proof fn is_above_share(x: Fraction, n: Int, parts: Int, m: Int) {
+  require x.is_near(whole(n), parts), m * (1 << 63) <= n * ((1 << 63) - parts)
+
+  claim whole(m).is_at_most(x)
+
+  unfold x.is_near(whole(n), parts)
+  quotients_multiply(n, 1, (1 << 63) - parts, 1 << 63)
+  quotients_compare(m, 1, n * ((1 << 63) - parts), 1 << 63)
+}

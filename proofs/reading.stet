@@ -1,0 +1,116 @@
+// Why `parse` encloses what's written.
+part of probability
+
+proof fn sure_events_stand_for_ends() {
+  claim impossible().stands_for(whole(0)) and certain().stands_for(whole(1))
+
+  point.values_of_ends()
+  fraction.quotients_compare(1, 1, 0, 1)
+}
+
+// How 0.digits / 10^zeros compares with a half and with 1.
+proof fn size_of_decimal(digits: [u8], zeros: Int) {
+  require are_digits(digits), digits.size > 0, digits[0] != '0', digits[digits.size - 1] != '0'
+
+  x = after_point(digits, zeros)
+  claim number(digits) > 0
+  claim (x == whole(1)) == (zeros == -1 and digits == "1")
+  claim x.is_below(whole(1)) == (zeros >= 0)
+  claim if zeros >= 0 {
+    (2 * number(digits) < pow10(zeros + digits.size)) == (zeros > 0 or digits[0] < '5')
+  }
+
+  (n, places) = (number(digits), zeros + digits.size)
+  unit = pow10(digits.size - 1)
+  first_digit_decides(digits)
+  prove pow10(digits.size) == 10 * unit and unit <= n < 10 * unit
+  prove (n == unit) == (digits == "1") by {
+    prove n == 10 * number(digits[..digits.size - 1]) + digits[digits.size - 1] - '0'
+    if digits.size > 1 { prove unit == 10 * pow10(digits.size - 2) }
+  }
+
+  prove (2 * n < 10 * unit) == (digits[0] < '5') by { cases digits[0] < '5' }
+  fraction.scientific_is_quotient(n, -places)
+  if places < 0 {
+    prove n * pow10(-places) > 1
+    fraction.quotients_compare(n * pow10(-places), 1, 1, 1)
+  } else {
+    if zeros > 0 { pow10_grows(digits.size + 1, places) }
+    if zeros < -1 { pow10_grows(places + 1, digits.size - 1) }
+    prove pow10(places + 1) == 10 * pow10(places)
+    fraction.quotients_compare(n, pow10(places), 1, 1)
+    fraction.quotients_compare(1, 1, n, pow10(places))
+  }
+}
+
+proof fn complement_of_decimal(digits: [u8], rest: [u8]) {
+  require rest.size == digits.size, number(rest) + number(digits) == pow10(digits.size)
+
+  claim after_point(rest, 0).complement() == after_point(digits, 0)
+
+  fraction.scientific_is_quotient(number(rest), -rest.size)
+  fraction.scientific_is_quotient(number(digits), -digits.size)
+  fraction.quotient_complement(number(rest), pow10(rest.size))
+}
+
+// Cutting digits off the end of a number leaves it within one of its last remaining digit.
+proof fn leading_digits_enclose(digits: [u8], zeros: Int, start: Int, end: Int) {
+  require are_digits(digits), zeros >= 0, 0 < 2 * number(digits) <= pow10(zeros + digits.size)
+  require start == digits.skip(0, "0"), end == min(start + digits_in_word, digits.size)
+
+  least = number(digits[start..end])
+  most = least + Int(end < digits.size)
+  divisor = pow10(zeros + end)
+  claim start < end and most <= 10_000_000_000_000_000_000 and 5 * most <= 3 * divisor
+  claim quotient(least, divisor).is_at_most(after_point(digits, zeros))
+  claim after_point(digits, zeros).is_at_most(quotient(most, divisor))
+
+  (dropped, power) = (digits.size - end, -zeros - digits.size)
+  digits_fit(digits)
+  digits_fit(digits[..start])
+  digits_fit(digits[start..end])
+  digits_fit(digits[end..])
+  digits_split(digits, end)
+  digits_split(digits[..end], start)
+  prove digits[..end][..start] == digits[..start] and digits[..end][start..] == digits[start..end]
+  prove least * pow10(dropped) <= number(digits) <= most * pow10(dropped)
+  pow10_of_sum(zeros + end, dropped)
+  prove 2 * least <= divisor
+  pow10_grows(end - start, 19)
+  prove pow10(19) == 10_000_000_000_000_000_000
+  if end < digits.size { pow10_grows(19, zeros + end) }
+  fraction.scientific_shifts(least, dropped, power)
+  fraction.scientific_shifts(most, dropped, power)
+  fraction.scientifics_compare(least * pow10(dropped), number(digits), power)
+  fraction.scientifics_compare(number(digits), most * pow10(dropped), power)
+  fraction.scientific_is_quotient(least, -zeros - end)
+  fraction.scientific_is_quotient(most, -zeros - end)
+}
+
+proof fn quotients_enclose(
+  least: u64,
+  most: u64,
+  places: Int,
+  smaller: Magnitude,
+  larger: Magnitude,
+) {
+  require smaller.is_power_of_ten(places, :down), larger.is_power_of_ten(places, :up)
+  require 0 <= places <= magnitude.largest_power_of_ten,
+    least <= most,
+    5 * most <= 3 * pow10(places)
+
+  (lower, upper) = (Magnitude.of(least).over(larger, :down), Magnitude.of(most).over(smaller, :up))
+  claim lower.value().is_at_most(quotient(least, pow10(places)))
+  claim quotient(most, pow10(places)).is_at_most(upper.value())
+  claim not upper.is_below(lower) and not magnitude.one.is_below(upper)
+  claim if places >= vanishing_zeros { lower == magnitude.zero }
+
+  (divisor, parts) = (pow10(places), max(3 * places - 1, 0))
+  magnitude.quotient_is_a_bound(least, larger, divisor, :down)
+  magnitude.quotient_is_a_bound(most, smaller, divisor, :up)
+  mul_monotonic(parts, 3 * magnitude.largest_power_of_ten, divisor)
+  fraction.is_above_share(smaller.value(), divisor, parts, most)
+  mul_monotonic(least, most, divisor)
+  fraction.quotients_compare(least, divisor, most, divisor)
+  magnitude.compares_by_value(upper, lower)
+}
