@@ -14,29 +14,96 @@ const vanishing_zeros = 900_000_000_000_000_000
 // Reads a decimal such as "0.25", "3e-400" or "0.9999999999999999999999", or a complement such as
 // "1 - 1e-30". It may have any number of digits, and the bounds enclose exactly what's written.
 pub fn parse(text: Str) -> Bounds fails Invalid {
+  claim if written_value(text) is some(truth) {
+    if truth.is_chance() { succeeds and result.stands_for(truth) } else { fails :out_of_range }
+  } else {
+    fails :not_a_number
+  }
+
   claim never panics
   claim terminates
 
   (before, after) = text.cut('-')
-  if before.trim() == "1" and after is some(risk) { return parse_signed(risk.trim()).complement() }
+  if before.trim() == "1" and after is some(risk) {
+    proof if signed_value(risk.trim()) is some(x) { complement_stands_for(x) }
+    return parse_signed(risk.trim()).complement()
+  }
+
   parse_signed(text.trim())
 }
 
+// The number that some text spells, whether or not it's a chance.
+spec fn written_value(text: [u8]) -> Fraction? {
+  (before, after) = text.cut('-')
+  if before.trim() == "1" and after is some(risk) {
+    return (try signed_value(risk.trim())).complement()
+  }
+
+  signed_value(text.trim())
+}
+
+spec fn signed_value(text: [u8]) -> Fraction? {
+  opaque
+  is_negative = text.starts_with("-")
+  (n, power) = try digits_and_power(text[Int(is_negative or text.starts_with("+"))..])
+  scientific(if is_negative { -n } else { n }, power)
+}
+
+// For example, "2.50e-7" is 250 * 10^-9.
+spec fn digits_and_power(text: [u8]) -> (Int, Int)? {
+  opaque
+  (decimal, exponent) = text.cut(if text.has('E') { 'E' } else { 'e' })
+  (before, after) = decimal.cut('.')
+  digits = before + (after else [])
+  if digits.size == 0 or not are_digits(digits) { return none }
+
+  power = if exponent is some(written) { try parsed_int(written) } else { 0 }
+  (number(digits), power - (after else []).size)
+}
+
 fn parse_signed(text: Str) -> Bounds fails Invalid {
+  claim if signed_value(text) is some(truth) {
+    if truth.is_chance() { succeeds and result.stands_for(truth) } else { fails :out_of_range }
+  } else {
+    fails :not_a_number
+  }
+
   (is_negative, unsigned) = split_sign(text)
+  proof {
+    unfold signed_value(text)
+    if digits_and_power(unsigned) is some((n, power)) { negative_is_no_chance(n, power) }
+  }
+
   bounds = parse_unsigned(unsigned)
   if is_negative and not bounds.is_impossible() { fail :out_of_range }
   bounds
 }
 
 fn parse_unsigned(text: Str) -> Bounds fails Invalid {
+  claim if digits_and_power(text) is some((n, power)) {
+    n >= 0
+      and if scientific(n, power).is_chance() {
+        succeeds and result.stands_for(scientific(n, power))
+      } else {
+        fails :out_of_range
+      }
+  } else {
+    fails :not_a_number
+  }
+
+  proof unfold digits_and_power(text)
   (decimal, exponent_text) = if text.has('E') { text.cut('E') } else { text.cut('e') }
   exponent = if exponent_text is some(written) { parse_exponent(written) } else { 0 }
   (before, after) = decimal.cut('.')
   all_digits = before + (after else "")
   if not is_digits(all_digits) { fail :not_a_number }
 
-  enclose_scientific(all_digits, exponent - (after else "").size)
+  power = exponent - (after else "").size
+  proof if digits_and_power(text) is some((n, true_power)) {
+    far_exponents_agree(n, power, true_power)
+  }
+
+  enclose_scientific(all_digits, power)
 }
 
 // Encloses all_digits * 10^power.
@@ -44,8 +111,7 @@ fn enclose_scientific(all_digits: Str, power: Int) -> Bounds fails Invalid {
   proved require are_digits(all_digits), power.abs() <= farthest_exponent + all_digits.size
 
   spec truth = scientific(number(all_digits), power)
-  claim succeeds == truth.is_chance()
-  claim if succeeds { result.stands_for(truth) }
+  claim if truth.is_chance() { succeeds and result.stands_for(truth) } else { fails :out_of_range }
   claim if succeeds and power + all_digits.size <= -vanishing_zeros {
     result.lower == Probability.zero()
   }
@@ -75,7 +141,11 @@ fn enclose_scientific(all_digits: Str, power: Int) -> Bounds fails Invalid {
 }
 
 fn parse_exponent(text: Str) -> Int fails Invalid {
-  claim if succeeds { result.abs() <= farthest_exponent }
+  claim if parsed_int(text) is some(n) {
+    succeeds and result == max(-farthest_exponent, min(n, farthest_exponent))
+  } else {
+    fails :not_a_number
+  }
 
   (is_negative, digits) = split_sign(text)
   if not is_digits(digits) { fail :not_a_number }
@@ -85,6 +155,9 @@ fn parse_exponent(text: Str) -> Int fails Invalid {
 }
 
 fn split_sign(text: Str) -> (Bool, Str) {
+  claim result.0 == text.starts_with("-")
+  claim result.1 == text.bytes[Int(result.0 or text.starts_with("+"))..]
+
   if text.strip_prefix("-") is some(rest) { (true, rest) } else { (false, text.trim_prefix("+")) }
 }
 

@@ -114,3 +114,47 @@ proof fn quotients_enclose(
   fraction.quotients_compare(least, divisor, most, divisor)
   magnitude.compares_by_value(upper, lower)
 }
+
+proof fn complement_stands_for(x: Fraction) {
+  claim x.complement().is_chance() == x.is_chance()
+  claim (x.complement() == whole(0)) == (x == whole(1))
+  claim (x.complement() == whole(1)) == (x == whole(0))
+
+  fraction.complement_is_a_chance(x)
+  fraction.complement_of_ends()
+}
+
+proof fn negative_is_no_chance(n: Int, power: Int) {
+  claim (scientific(n, power) == whole(0)) == (n == 0)
+  claim if n >= 0 { scientific(-n, power).is_chance() == (n == 0) }
+  claim whole(0).is_chance()
+
+  fraction.sign_of_scientific(n, power)
+  fraction.sign_of_scientific(-n, power)
+  fraction.quotients_compare(0, 1, 1, 1)
+}
+
+// Why an exponent can be cut back to the farthest one.
+proof fn far_exponents_agree(n: Int, power: Int, true_power: Int) {
+  require n >= 0
+
+  (x, truth) = (scientific(n, power), scientific(n, true_power))
+  claim (x == whole(0)) == (truth == whole(0)) and whole(0).is_at_most(truth)
+  claim if true_power < power { truth.is_at_most(x) }
+  claim if 0 < power < true_power { x == truth or not (x.is_chance() or truth.is_chance()) }
+
+  fraction.sign_of_scientific(n, power)
+  fraction.sign_of_scientific(n, true_power)
+  if true_power < power {
+    fraction.scientific_shifts(n, power - true_power, true_power)
+    mul_monotonic(1, pow10(power - true_power), n)
+    fraction.scientifics_compare(n, n * pow10(power - true_power), true_power)
+  } else if 0 < power and n > 0 {
+    fraction.scientific_is_quotient(n, power)
+    fraction.scientific_is_quotient(n, true_power)
+    mul_monotonic(1, n, pow10(power))
+    mul_monotonic(1, n, pow10(true_power))
+    fraction.quotients_compare(n * pow10(power), 1, 1, 1)
+    fraction.quotients_compare(n * pow10(true_power), 1, 1, 1)
+  }
+}
