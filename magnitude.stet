@@ -198,8 +198,12 @@ internal fn Magnitude.to_float(self, direction: Direction) -> F64 {
 
 // Divides by 2^place, and rounds to a whole number.
 internal inline fn Magnitude.in_units_of(self, place: Int, direction: Direction) -> u64 {
-  (whole, is_inexact) = shift_right(@fraction, 64 + place - @exponent)
-  whole + u64(is_inexact & (direction is :up))
+  proved require -1074 <= place <= 0, @exponent <= place + 64
+
+  claim never panics
+
+  (units, is_inexact) = shift_right(@fraction, 64 + place - @exponent)
+  units + u64(is_inexact & (direction is :up))
 }
 
 // Finishes a result whose lower bits have been cut off. It's inexact if any of them were set.

@@ -5,7 +5,14 @@
 
 pub module
 
-part several, floats, reading, writing, proofs/several, proofs/digits, proofs/reading
+part several
+part floats
+part reading
+part writing
+part proofs/several
+part proofs/digits
+part proofs/reading
+part proofs/writing
 
 import ./fraction { Fraction, quotient, scientific, whole }
 import ./magnitude { Magnitude }

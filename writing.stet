@@ -23,6 +23,9 @@ pub Bounds is Shown {
 // Returns the lower bound rounded down and the upper one rounded up, in forms that `parse` reads.
 // Above a half, it's the complement that has this many significant digits.
 pub fn Bounds.to_decimals(self, digits: Digits = 6) -> (Text, Text) {
+  claim never panics
+  claim terminates
+
   (decimal_text(@lower, digits, :down), decimal_text(@upper, digits, :up))
 }
 
@@ -46,16 +49,31 @@ fn decimal_text(chance: Probability, count: Digits, direction: Direction) -> Tex
 
 // Rounds a tail that isn't 0 to 0.digits / 10^zeros. The digits don't begin or end with 0.
 fn leading_digits(tail: Magnitude, count: Digits, direction: Direction) -> (Text, Int) {
+  proved require not tail.is_zero(), not magnitude.half.is_below(tail)
+
+  claim is_trimmed(result.0)
+    and result.0.size <= 19
+    and 0 <= result.1 <= magnitude.largest_power_of_ten
+  claim direction.leads(tail.value(), to: after_point(result.0, result.1))
+  claim never panics
+  claim terminates
+
   // This power of ten takes the tail to between 7e16 and 3e18, which fits in a word.
   var places = 18 + Int(u64(1 - tail.exponent).mul_high(log10_of_two))
-  scaled = tail.times(magnitude.power_of_ten(places, direction), direction)
+  power = magnitude.power_of_ten(places, direction)
+  proof scaled_tail_fits(tail, places, power, direction)
 
-  var whole = scaled.in_units_of(0, direction)
-  while whole >= u64(10).pow(count) {
-    whole = if direction is :up { whole.ceil_div(10) } else { whole / 10 }
+  var units = tail.times(power, direction).in_units_of(0, direction)
+  while units >= u64(10).pow(count) {
+    invariant are_units_of(tail, units, places, direction) and places <= 700_000_000_000_000_000
+    decreases units
+
+    proof digit_is_dropped(tail, units, places, direction)
+    units = if direction is :up { units.ceil_div(10) } else { units / 10 }
     places -= 1
   }
 
-  digits = "{whole}"
+  digits = "{units}"
+  proof units_are_written(units, places)
   (digits.trim_chars("0"), places - digits.size)
 }

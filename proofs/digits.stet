@@ -5,6 +5,10 @@ spec fn are_digits(text: [u8]) -> Bool {
   every byte in text { '0' <= byte <= '9' }
 }
 
+spec fn is_trimmed(digits: [u8]) -> Bool {
+  are_digits(digits) and digits.size > 0 and digits[0] != '0' and digits[digits.size - 1] != '0'
+}
+
 spec fn number(digits: [u8]) -> Int { value_of_digits(digits, 10) }
 
 // Returns 0.digits / 10^zeros.

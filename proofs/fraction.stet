@@ -632,3 +632,28 @@ pub proof fn is_above_share(x: Fraction, n: Int, parts: Int, m: Int) {
   quotients_multiply(n, 1, (1 << 63) - parts, 1 << 63)
   quotients_compare(m, 1, n * ((1 << 63) - parts), 1 << 63)
 }
+
+// What's known of a number whose error is at most a quarter.
+pub proof fn is_within_quarter(x: Fraction, y: Fraction, parts: Int, n: Int) {
+  require x.is_near(y, parts), 0 <= parts <= 1 << 61
+
+  claim if quotient(4 * n, 3).is_at_most(y) { whole(n).is_at_most(x) }
+  claim if y.is_at_most(quotient(3 * n, 4)) { x.is_at_most(whole(n)) }
+
+  unfold x.is_near(y, parts)
+  is_near_itself(y)
+  errors_add(x, y, y, parts, 0, 1 << 61)
+  unfold x.is_near(y, 1 << 61)
+  quotients_are_equal(3 << 61, 1 << 63, 3, 4)
+  quotients_compare(0, 1, 3, 4)
+  if quotient(4 * n, 3).is_at_most(y) {
+    scaling_keeps_order(quotient(4 * n, 3), y, quotient(3, 4))
+    quotients_multiply(4 * n, 3, 3, 4)
+    quotients_are_equal(12 * n, 12, n, 1)
+  }
+
+  is_a_quotient(x)
+  quotients_multiply(x.numerator, x.denominator, 3, 4)
+  quotients_compare(x.numerator * 3, x.denominator * 4, 3 * n, 4)
+  quotients_compare(x.numerator, x.denominator, n, 1)
+}

@@ -455,6 +455,42 @@ internal proof fn units_are_a_bound(m: Magnitude, place: Int, direction: Directi
   fraction.binaries_compare(m.fraction, Int(units) << distance, m.exponent - 64)
 }
 
+// Rounding to a whole number doesn't pass any other whole number.
+internal proof fn units_stay_between(m: Magnitude, most: Int, direction: Direction) {
+  require whole(1).is_at_most(m.value()), m.value().is_at_most(whole(most)), m.exponent <= 63
+
+  units = m.in_units_of(0, direction)
+  claim 1 <= units <= most and direction.leads(m.value(), to: whole(units))
+
+  distance = 64 - m.exponent
+  units_are_a_bound(m, 0, direction)
+  shift_splits(m.fraction, distance)
+  fraction.binary_is_quotient(units, 0)
+  fraction.binary_is_quotient(m.fraction, -distance)
+  fraction.quotients_compare(1, 1, m.fraction, 1 << distance)
+  fraction.quotients_compare(m.fraction, 1 << distance, most, 1)
+}
+
+// A magnitude is at least 2^(exponent - 1), and below 2^exponent.
+internal proof fn exponent_gives_size(m: Magnitude, n: Int) {
+  require m.exponent > 0
+
+  claim if m.value().is_at_most(whole(n)) { pow2(m.exponent - 1) <= n }
+  claim if whole(n).is_at_most(m.value()) { n <= pow2(m.exponent) }
+
+  fraction.binary_shifts(1, 63, m.exponent - 64)
+  fraction.binary_shifts(1, 64, m.exponent - 64)
+  fraction.binaries_compare(1 << 63, m.fraction, m.exponent - 64)
+  fraction.binaries_compare(m.fraction, 1 << 64, m.exponent - 64)
+  prove binary(1, m.exponent - 1) == whole(pow2(m.exponent - 1)) by {
+    unfold binary(1, m.exponent - 1)
+  }
+
+  prove binary(1, m.exponent) == whole(pow2(m.exponent)) by { unfold binary(1, m.exponent) }
+  fraction.quotients_compare(pow2(m.exponent - 1), 1, n, 1)
+  fraction.quotients_compare(n, 1, pow2(m.exponent), 1)
+}
+
 proof fn size_of_float_bits(units: u64, place: Int) {
   require -1074 <= place <= 0, units <= 1 << 53, units >= 1 << 52 or place == -1074
 

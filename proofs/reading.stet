@@ -10,7 +10,7 @@ proof fn sure_events_stand_for_ends() {
 
 // How 0.digits / 10^zeros compares with a half and with 1.
 proof fn size_of_decimal(digits: [u8], zeros: Int) {
-  require are_digits(digits), digits.size > 0, digits[0] != '0', digits[digits.size - 1] != '0'
+  require is_trimmed(digits)
 
   x = after_point(digits, zeros)
   claim number(digits) > 0
