@@ -1,7 +1,7 @@
 // This file is only here for its proofs. It has no "pub module" line, so users can't import it.
 import ./fraction { Fraction, quotient, whole }
 import ./point
-import ./probability { Bounds, Probability }
+import ./probability { Bounds, Probability, written_value }
 
 // Taking the complement twice returns identical bits.
 pub proof fn complement_undoes_itself(chance: Probability, event: Bounds) {
@@ -68,6 +68,21 @@ pub proof fn sure_events_are_truly_sure(event: Bounds, x: Fraction) {
   claim if event.is_certain() { x == whole(1) }
 
   sure_events_have_sure_values(event)
+}
+
+// Written bounds still enclose the true chance. So a possible event's upper bound is never written
+// as 0, or an unsure one's lower bound as 1.
+pub proof fn decimals_enclose(event: Bounds, digits: probability.Digits, x: Fraction) {
+  require event.encloses(x)
+
+  claim if event.to_decimals(digits) returns (lower, upper) {
+    written_value(lower) is some(least)
+      and least.is_at_most(x)
+      and written_value(upper) is some(most)
+      and x.is_at_most(most)
+  }
+
+  unfold event.encloses(x)
 }
 
 // The operations' claims use these two methods, so this says what they mean.

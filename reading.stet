@@ -33,7 +33,7 @@ pub fn parse(text: Str) -> Bounds fails Invalid {
 }
 
 // The number that some text spells, whether or not it's a chance.
-spec fn written_value(text: [u8]) -> Fraction? {
+internal spec fn written_value(text: [u8]) -> Fraction? {
   (before, after) = text.cut('-')
   if before.trim() == "1" and after is some(risk) {
     return (try signed_value(risk.trim())).complement()

@@ -23,13 +23,22 @@ pub Bounds is Shown {
 // Returns the lower bound rounded down and the upper one rounded up, in forms that `parse` reads.
 // Above a half, it's the complement that has this many significant digits.
 pub fn Bounds.to_decimals(self, digits: Digits = 6) -> (Text, Text) {
+  claim spells_bound(result.0, @lower, :down) and spells_bound(result.1, @upper, :up)
   claim never panics
   claim terminates
 
   (decimal_text(@lower, digits, :down), decimal_text(@upper, digits, :up))
 }
 
+// Whether the text is a number from 0 to 1 that's on this side of the chance.
+spec fn spells_bound(text: [u8], chance: Probability, direction: Direction) -> Bool {
+  written_value(text) is some(x) and x.is_chance() and direction.leads(chance.value(), to: x)
+}
+
 fn decimal_text(chance: Probability, count: Digits, direction: Direction) -> Text {
+  claim spells_bound(result, chance, direction)
+
+  proof ends_are_spelled(chance, direction)
   is_likely = chance.is_likely()
   if chance.tail().is_zero() {
     return if is_likely { "1" } else { "0" }
@@ -37,14 +46,40 @@ fn decimal_text(chance: Probability, count: Digits, direction: Direction) -> Tex
 
   (digits, zeros) =
     leading_digits(chance.tail(), count, if is_likely { direction.opposite() } else { direction })
+  proof tail_gives_bound(chance, digits, zeros, direction)
   if zeros <= most_plain_zeros {
-    plain = "0".repeat(zeros) + digits
-    return "0." + if is_likely { digits_from_one(plain) } else { plain }
+    plain_text(digits, zeros, is_likely)
+  } else {
+    exponent_text(digits, zeros, is_likely)
   }
+}
 
-  var number = digits
-  if number.size > 1 { number.insert(1, ".") }
-  if is_likely { "1 - {number}e-{zeros + 1}" } else { "{number}e-{zeros + 1}" }
+// Both of these write 0.digits / 10^zeros, or its complement.
+fn plain_text(digits: Str, zeros: Int, is_complement: Bool) -> Text {
+  proved require is_trimmed(digits), digits.size <= 19, 0 <= zeros <= most_plain_zeros
+
+  claim written_value(result) == on_side(after_point(digits, zeros), is_complement)
+
+  padded = "0".repeat(zeros) + digits
+  proof padding_adds_zeros(padded, digits, zeros)
+  proof plain_text_reads_back(padded)
+  if not is_complement { return "0." + padded }
+
+  rest = digits_from_one(padded)
+  proof complement_of_decimal(rest, padded)
+  proof plain_text_reads_back(rest)
+  "0." + rest
+}
+
+fn exponent_text(digits: Str, zeros: Int, is_complement: Bool) -> Text {
+  proved require is_trimmed(digits), digits.size <= 19, 0 <= zeros < Int.max_value()
+
+  claim written_value(result) == on_side(after_point(digits, zeros), is_complement)
+
+  var leading = copy digits
+  if leading.size > 1 { leading.insert(1, ".") }
+  proof exponent_text_reads_back(leading, digits, zeros)
+  if is_complement { "1 - {leading}e-{zeros + 1}" } else { "{leading}e-{zeros + 1}" }
 }
 
 // Rounds a tail that isn't 0 to 0.digits / 10^zeros. The digits don't begin or end with 0.

@@ -190,3 +190,129 @@ proof fn units_are_written(units: Int, places: Int) {
   if all.size > places { pow10_grows(places, all.size - 1) }
   prove all.skip(0, "0") == 0
 }
+
+spec fn on_side(x: Fraction, is_complement: Bool) -> Fraction {
+  if is_complement { x.complement() } else { x }
+}
+
+proof fn tail_gives_bound(chance: Probability, digits: [u8], zeros: Int, direction: Direction) {
+  tail = after_point(digits, zeros)
+
+  require is_trimmed(digits), zeros >= 0
+  require (if chance.is_likely() { direction.opposite() } else { direction }).leads(
+    chance.tail().value(),
+    to: tail,
+  )
+
+  x = on_side(tail, chance.is_likely())
+  claim x.is_chance() and direction.leads(chance.value(), to: x)
+
+  size_of_decimal(digits, zeros)
+  fraction.sign_of_scientific(number(digits), -zeros - digits.size)
+  point.value_from_tail(chance)
+  fraction.complement_is_a_chance(tail)
+  fraction.complement_reverses_order(tail, chance.tail().value())
+  fraction.complement_reverses_order(chance.tail().value(), tail)
+}
+
+proof fn padding_adds_zeros(padded: [u8], digits: [u8], zeros: Int) {
+  require is_trimmed(digits), zeros >= 0, padded.size == zeros + digits.size
+  require padded[zeros..] == digits, every i in 0..zeros { padded[i] == '0' }
+
+  claim are_digits(padded) and after_point(padded, 0) == after_point(digits, zeros)
+
+  digits_split(padded, zeros)
+  digits_fit(padded[..zeros])
+}
+
+proof fn cuts_between(before: [u8], mark: u8, after: [u8]) {
+  require not before.has(mark)
+
+  claim (before + [mark] + after).cut(mark) == (before, some(after))
+
+  prove (before + [mark] + after)[before.size] == mark
+}
+
+// Text that begins and ends with a digit has no spaces to trim, and no sign.
+proof fn is_unsigned(text: [u8]) {
+  require text.size > 0, '0' <= text[0] <= '9', '0' <= text[text.size - 1] <= '9'
+
+  claim text.trim() == text and (" " + text).trim() == text
+  claim if digits_and_power(text) is some((n, power)) { signed_value(text) == scientific(n, power) }
+
+  unfold signed_value(text)
+}
+
+proof fn ends_are_spelled(chance: Probability, direction: Direction) {
+  claim if chance.tail().is_zero() {
+    spells_bound(if chance.is_likely() { "1" } else { "0" }, chance, direction)
+  }
+
+  digit_reads_back('0')
+  digit_reads_back('1')
+  point.value_from_tail(chance)
+  point.values_of_ends()
+}
+
+proof fn digit_reads_back(digit: u8) {
+  require '0' <= digit <= '9'
+
+  claim written_value([digit]) == whole(digit - '0')
+
+  prove digits_and_power([digit]) == (digit - '0', 0) by { unfold digits_and_power([digit]) }
+
+  is_unsigned([digit])
+  fraction.scientific_is_quotient(digit - '0', 0)
+}
+
+proof fn plain_text_reads_back(digits: [u8]) {
+  require are_digits(digits), digits.size > 0
+
+  text = "0." + digits
+  claim written_value(text) == after_point(digits, 0)
+
+  prove not text.has('-') and not text.has('e') and not text.has('E')
+  cuts_between("0", '.', digits)
+  prove "0" + ['.'] + digits == text
+  digits_join("0", digits)
+  prove digits_and_power(text) == (number(digits), -digits.size) by {
+    unfold digits_and_power(text)
+  }
+
+  is_unsigned(text)
+}
+
+proof fn exponent_text_reads_back(leading: [u8], digits: [u8], zeros: Int) {
+  require is_trimmed(digits), zeros >= 0
+  require leading == if digits.size > 1 { digits[..1] + "." + digits[1..] } else { digits }
+
+  text = leading + "e-" + decimal(zeros + 1)
+  claim written_value(text) == after_point(digits, zeros)
+  claim written_value("1 - " + text) == after_point(digits, zeros).complement()
+
+  exponent = decimal(zeros + 1)
+  prove every byte in leading { byte == '.' or '0' <= byte <= '9' }
+  prove not text.has('E')
+  cuts_between(leading, 'e', "-" + exponent)
+  prove leading + ['e'] + ("-" + exponent) == text
+  prove parsed_int("-" + exponent) == -zeros - 1 by {
+    decimal_back(zeros + 1)
+    prove ("-" + exponent)[1..] == exponent
+  }
+
+  prove digits_and_power(text) == (number(digits), -zeros - digits.size) by {
+    if digits.size > 1 {
+      cuts_between(digits[..1], '.', digits[1..])
+      prove digits[..1] + digits[1..] == digits
+    }
+
+    unfold digits_and_power(text)
+  }
+
+  is_unsigned(text)
+  cuts_between(leading + "e", '-', exponent)
+  prove leading + "e" + ['-'] + exponent == text
+  prove (leading + "e").trim() == leading + "e"
+  cuts_between("1 ", '-', " " + text)
+  prove "1 " + ['-'] + (" " + text) == "1 - " + text
+}
