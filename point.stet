@@ -60,6 +60,17 @@ internal spec fn Probability.rounds_to_one(self, direction: Direction) -> Bool {
   if direction is :up { self != Probability.zero() } else { self == Probability.one() }
 }
 
+// Whether both the chance and its complement are right to one part in 2^59, which is 17 digits.
+internal spec fn Probability.keeps_digits_of(self, truth: Fraction) -> Bool {
+  @value().is_near(truth, parts: 16)
+    and @value().complement().is_near(truth.complement(), parts: 16)
+}
+
+// Whether the tail is 0 or at least 2^-(2^60), so that a product of two of them can't underflow.
+internal spec fn Probability.is_clear_of_underflow(self) -> Bool {
+  @tail().is_zero() or @tail().exponent > -(1 << 60)
+}
+
 // The product of two probabilities, rounded in this direction.
 internal inline fn Probability.times(
   self,

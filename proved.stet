@@ -85,6 +85,23 @@ pub proof fn decimals_enclose(event: Bounds, digits: probability.Digits, x: Frac
   unfold event.encloses(x)
 }
 
+// Enclosing the truth isn't enough, since bounds of 0 and 1 always do. A tiny risk also keeps its
+// digits, whether it's a chance of failing or of holding.
+pub proof fn combining_keeps_digits(a: Bounds, b: Bounds) {
+  require a.lower.is_clear_of_underflow(), a.upper.is_clear_of_underflow()
+  require b.lower.is_clear_of_underflow(), b.upper.is_clear_of_underflow()
+
+  claim a.both(b).lower.keeps_digits_of(a.lower.value().times(b.lower.value()))
+  claim a.both(b).upper.keeps_digits_of(a.upper.value().times(b.upper.value()))
+  claim a.either(b).lower.keeps_digits_of(a.lower.value().either(b.lower.value()))
+  claim a.either(b).upper.keeps_digits_of(a.upper.value().either(b.upper.value()))
+
+  point.product_keeps_digits(a.lower, b.lower, :down)
+  point.product_keeps_digits(a.upper, b.upper, :up)
+  point.union_keeps_digits(a.lower, b.lower, :up)
+  point.union_keeps_digits(a.upper, b.upper, :down)
+}
+
 // The operations' claims use these two methods, so this says what they mean.
 pub proof fn sure_events_have_sure_values(event: Bounds) {
   claim event.is_impossible() == (event.upper.value() == whole(0))

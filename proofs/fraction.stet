@@ -640,9 +640,7 @@ pub proof fn is_within_quarter(x: Fraction, y: Fraction, parts: Int, n: Int) {
   claim if quotient(4 * n, 3).is_at_most(y) { whole(n).is_at_most(x) }
   claim if y.is_at_most(quotient(3 * n, 4)) { x.is_at_most(whole(n)) }
 
-  unfold x.is_near(y, parts)
-  is_near_itself(y)
-  errors_add(x, y, y, parts, 0, 1 << 61)
+  allows_more_error(x, y, parts, 1 << 61)
   unfold x.is_near(y, 1 << 61)
   quotients_are_equal(3 << 61, 1 << 63, 3, 4)
   quotients_compare(0, 1, 3, 4)
@@ -656,4 +654,97 @@ pub proof fn is_within_quarter(x: Fraction, y: Fraction, parts: Int, n: Int) {
   quotients_multiply(x.numerator, x.denominator, 3, 4)
   quotients_compare(x.numerator * 3, x.denominator * 4, 3 * n, 4)
   quotients_compare(x.numerator, x.denominator, n, 1)
+}
+
+proof fn multiplication_distributes(x: Fraction, y: Fraction, factor: Fraction) {
+  claim x.plus(y).times(factor) == x.times(factor).plus(y.times(factor))
+
+  (a, b, c) = (x.numerator, y.numerator, factor.numerator)
+  (d, e, f) = (x.denominator, y.denominator, factor.denominator)
+  is_a_quotient(factor)
+  quotients_multiply(a * e + b * d, d * e, c, f)
+  quotients_add(a * c, d * f, b * c, e * f)
+  quotients_are_equal(
+    (a * e + b * d) * c,
+    d * e * f,
+    a * c * (e * f) + b * c * (d * f),
+    d * f * (e * f),
+  )
+  unfold x.plus(y)
+  unfold x.times(factor)
+  unfold y.times(factor)
+}
+
+// Nothing cancels in a sum of numbers that aren't negative.
+pub proof fn sums_keep_error(a: Fraction, b: Fraction, x: Fraction, y: Fraction, parts: Int) {
+  require a.is_near(x, parts), b.is_near(y, parts)
+
+  claim a.plus(b).is_near(x.plus(y), parts)
+
+  kept = all_but(parts)
+  unfold a.is_near(x, parts)
+  unfold b.is_near(y, parts)
+  unfold a.plus(b).is_near(x.plus(y), parts)
+  quotients_add(0, 1, 0, 1)
+  sums_keep_order(whole(0), whole(0), a, b)
+  sums_keep_order(whole(0), whole(0), x, y)
+  multiplication_distributes(a, b, kept)
+  multiplication_distributes(x, y, kept)
+  sums_keep_order(a.times(kept), b.times(kept), x, y)
+  sums_keep_order(x.times(kept), y.times(kept), a, b)
+}
+
+proof fn have_common_denominator(x: Fraction, y: Fraction) {
+  d = x.denominator * y.denominator
+  claim x == quotient(x.numerator * y.denominator, d)
+    and y == quotient(y.numerator * x.denominator, d)
+
+  is_a_quotient(x)
+  is_a_quotient(y)
+  quotients_are_equal(x.numerator, x.denominator, x.numerator * y.denominator, d)
+  quotients_are_equal(y.numerator, y.denominator, y.numerator * x.denominator, d)
+}
+
+proof fn near_quotients_differ(n: Int, m: Int, d: Int, parts: Int) {
+  require d > 0, quotient(n, d).is_near(quotient(m, d), parts)
+
+  claim (n - m) * (1 << 63) <= parts * n and (m - n) * (1 << 63) <= parts * m
+
+  kept = (1 << 63) - parts
+  unfold quotient(n, d).is_near(quotient(m, d), parts)
+  quotients_multiply(n, d, kept, 1 << 63)
+  quotients_multiply(m, d, kept, 1 << 63)
+  quotients_compare(n * kept, d * (1 << 63), m, d)
+  quotients_compare(m * kept, d * (1 << 63), n, d)
+}
+
+// Taking a number up to 3/4 from 1 magnifies its error four times at most.
+pub proof fn complement_keeps_error(x: Fraction, y: Fraction) {
+  require x.is_near(y, 4), x.is_at_most(whole(1)), y.is_at_most(quotient(3, 4))
+
+  claim x.is_near(y, 16) and x.complement().is_near(y.complement(), 16)
+
+  (n, m, d) =
+    (x.numerator * y.denominator, y.numerator * x.denominator, x.denominator * y.denominator)
+  have_common_denominator(x, y)
+  near_quotients_differ(n, m, d, 4)
+  unfold x.is_near(y, 4)
+  quotients_compare(0, 1, n, d)
+  quotients_compare(0, 1, m, d)
+  quotients_compare(n, d, 1, 1)
+  quotients_compare(m, d, 3, 4)
+  quotient_complement(n, d)
+  quotient_complement(m, d)
+  quotients_are_near(n, m, d, 16)
+  quotients_are_near(d - n, d - m, d, 16)
+}
+
+pub proof fn allows_more_error(x: Fraction, y: Fraction, parts: Int, more: Int) {
+  require x.is_near(y, parts), 0 <= parts <= more <= 1 << 63
+
+  claim x.is_near(y, more)
+
+  unfold x.is_near(y, parts)
+  is_near_itself(y)
+  errors_add(x, y, y, parts, 0, more)
 }

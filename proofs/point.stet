@@ -275,3 +275,122 @@ internal proof fn blend_is_a_bound(
     fraction.blends_keep_order(p.value(), if_so.value(), if_not.value(), x, y)
   }
 }
+
+internal proof fn product_keeps_digits(a: Probability, b: Probability, direction: Direction) {
+  require a.is_clear_of_underflow(), b.is_clear_of_underflow()
+
+  claim a.times(b, direction).keeps_digits_of(a.value().times(b.value()))
+
+  value_from_tail(a)
+  value_from_tail(b)
+  if not (a.is_likely() and b.is_likely()) {
+    unlikely_product_keeps_digits(a, b, direction)
+  } else if a.tail().is_below(b.tail()) {
+    fraction.multiplication_commutes(a.value(), b.value())
+    likely_product_keeps_digits(b.tail(), a.tail(), direction)
+  } else {
+    likely_product_keeps_digits(a.tail(), b.tail(), direction)
+  }
+}
+
+proof fn chance_is_rounded(p: Probability, direction: Direction) {
+  claim p.chance(direction).is_rounded_from(p.value(), direction)
+
+  value_from_tail(p)
+  magnitude.difference_is_rounded(p.tail(), direction)
+  fraction.is_near_itself(p.value())
+  fraction.allows_more_error(p.value(), p.value(), 0, 1)
+}
+
+proof fn unlikely_product_keeps_digits(a: Probability, b: Probability, direction: Direction) {
+  require a.is_clear_of_underflow(),
+    b.is_clear_of_underflow(),
+    not (a.is_likely() and b.is_likely())
+
+  (x, y) = (a.value(), b.value())
+  claim a.times(b, direction).keeps_digits_of(x.times(y))
+
+  product = a.chance(direction).times(b.chance(direction), direction)
+  prove a.times(b, direction).tail() == product and not a.times(b, direction).is_likely()
+  value_from_tail(a)
+  value_from_tail(b)
+  value_from_tail(a.times(b, direction))
+  chance_is_rounded(a, direction)
+  chance_is_rounded(b, direction)
+  magnitude.product_adds_errors(a.chance(direction), b.chance(direction), x, y, direction, 1, 1, 4)
+  prove x.times(y).is_at_most(quotient(1, 2)) by {
+    fraction.multiplying_by_ends(quotient(1, 2))
+    fraction.multiplication_commutes(x, y)
+    if a.is_likely() {
+      fraction.products_keep_order(y, x, quotient(1, 2), whole(1))
+    } else {
+      fraction.products_keep_order(x, y, quotient(1, 2), whole(1))
+    }
+  }
+
+  fraction.quotients_compare(1, 2, 3, 4)
+  fraction.complement_keeps_error(product.value(), x.times(y))
+}
+
+proof fn likely_product_keeps_digits(x: Magnitude, y: Magnitude, direction: Direction) {
+  require x.is_below(magnitude.half), y.is_below(magnitude.half)
+  require y.is_zero() or y.exponent > -(1 << 60)
+
+  reversed = direction.opposite()
+  part = y.times(x.from_one(reversed), reversed)
+  sum = x.plus(part, reversed)
+  (p, q) = (x.value().complement(), y.value().complement())
+  claim not magnitude.one.is_below(sum)
+  claim Probability.of(sum).complement().keeps_digits_of(p.times(q))
+
+  likely_product_is_a_bound(x, y, direction)
+  magnitude.is_never_negative(x)
+  magnitude.is_never_negative(y)
+  fraction.is_near_itself(x.value())
+  fraction.is_near_itself(y.value())
+  fraction.allows_more_error(x.value(), x.value(), 0, 2)
+  magnitude.difference_is_rounded(x, reversed)
+  magnitude.product_adds_errors(y, x.from_one(reversed), y.value(), p, reversed, 0, 1, 2)
+  fraction.sums_keep_error(x.value(), part.value(), x.value(), y.value().times(p), 2)
+  magnitude.sum_is_rounded(x, part, reversed)
+  fraction.complement_of_product(x.value(), y.value())
+  fraction.errors_add(sum.value(), x.value().plus(part.value()), p.times(q).complement(), 1, 2, 4)
+  prove p.times(q).complement().is_at_most(quotient(3, 4)) by {
+    complement_is_over_half(x)
+    complement_is_over_half(y)
+    fraction.quotients_compare(0, 1, 1, 2)
+    fraction.products_keep_order(quotient(1, 2), quotient(1, 2), p, q)
+    fraction.quotients_multiply(1, 2, 1, 2)
+    fraction.quotient_complement(1, 4)
+    fraction.complement_reverses_order(quotient(1, 4), p.times(q))
+  }
+
+  storing_is_exact(sum)
+  value_from_tail(Probability.of(sum))
+  complement_is_exact(Probability.of(sum))
+  fraction.complement_keeps_error(sum.value(), p.times(q).complement())
+}
+
+proof fn complement_is_over_half(x: Magnitude) {
+  require x.is_below(magnitude.half)
+
+  claim quotient(1, 2).is_at_most(x.value().complement())
+
+  magnitude.values_of_constants()
+  magnitude.compares_by_value(x, magnitude.half)
+  fraction.complement_of_ends()
+  fraction.complement_reverses_order(x.value(), quotient(1, 2))
+}
+
+internal proof fn union_keeps_digits(a: Probability, b: Probability, direction: Direction) {
+  require a.is_clear_of_underflow(), b.is_clear_of_underflow()
+
+  neither = a.complement().times(b.complement(), direction)
+  claim neither.complement().keeps_digits_of(a.value().either(b.value()))
+
+  prove a.complement().tail() == a.tail() and b.complement().tail() == b.tail()
+  product_keeps_digits(a.complement(), b.complement(), direction)
+  complement_is_exact(a)
+  complement_is_exact(b)
+  complement_is_exact(neither)
+}
