@@ -1,4 +1,4 @@
-import random
+import random { Rng }
 import ../exact
 import ../probability { Bounds, certain, impossible, parse, ratio }
 
@@ -63,6 +63,75 @@ test "what isn't between 0 and 1 is refused" {
 
 test "no text makes it panic" (text: Text) {
   _ = parse(text) catch _ { return }
+}
+
+// Any text at all is seldom a number, so these are the pieces that numbers are made of.
+table Piece    | text: Str {
+  zero         | "0"
+  one          | "1"
+  five         | "5"
+  nine         | "9"
+  zeros        | "000000000000000000"
+  nines        | "9999999999999999999"
+  almost_half  | "49999999999999999999"
+  largest_word | "18446744073709551615"
+  largest_int  | "9223372036854775807"
+  vanishing    | "694127911065419642"
+  point        | "."
+  exponent     | "e"
+  small        | "E-"
+  minus        | "-"
+  plus         | "+"
+  from_one     | "1 - "
+  space        | " "
+  not_ascii    | "٣"
+}
+
+test "text that's nearly a number is refused, or gives bounds that can be written" (
+  pieces: List<Piece>,
+) {
+  var text = each("", "0.", "1e-", "1 - 0.", "1 - 9e-")
+  for piece in pieces {
+    text.add(piece.text)
+    bounds = parse(text) catch _ { continue }
+    (lower, upper) = bounds.to_decimals(17)
+    expect parse(lower).spanning(parse(upper)).spanning(bounds)
+      == parse(lower).spanning(parse(upper))
+  }
+}
+
+// Often nothing but zeros, or a lone 1 among them, which are where a number is 0 or 1.
+fn any_digits(edit rng: Rng) -> Text {
+  alphabet = ["0", "0001", "09", "0459", "0123456789"][rng.below(5)]
+  var digits = ""
+  for _ in 0..rng.between(0, [1, 3, 25][rng.below(3)]) {
+    digits.push(alphabet[rng.below(alphabet.size)])
+  }
+
+  digits
+}
+
+test "a number is accepted exactly if it's from 0 to 1, wherever its point is" (seed: u64) {
+  var rng = random.new(seed)
+  for _ in 0..50 {
+    (before, after) = (any_digits(edit rng), any_digits(edit rng))
+    (sign, power) = (["", "", "+", "-"][rng.below(4)], rng.between(-before.size - 3, 3))
+    text = "{sign}{before}.{after}{["e", "E"][rng.below(2)]}{power}"
+    if before.is_empty() and after.is_empty() {
+      expect parse(text) fails :not_a_number
+      continue
+    }
+
+    truth = exact.decimal(before + after + "000", places: after.size + 3 - power)
+    if not truth.is_at_most(exact.ratio(u64(sign != "-"), 1)) {
+      expect parse(text) fails :out_of_range
+      continue
+    }
+
+    exact.expect_tight(parse(text), truth, truth, bits: 57)
+    expect parse(text).is_impossible() == truth.equals(exact.ratio(0, 1))
+    expect parse(text).is_certain() == truth.equals(exact.ratio(1, 1))
+  }
 }
 
 // The error in 10^n grows with n, and 400 places cost about five bits.
