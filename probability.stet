@@ -5,6 +5,8 @@
 
 pub module
 
+must not panic
+
 part several
 part floats
 part reading

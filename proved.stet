@@ -10,6 +10,14 @@ pub proof fn complement_undoes_itself(chance: Probability, event: Bounds) {
   claim event.complement().complement().upper.words() == event.upper.words()
 }
 
+// The words are laid out as README.md says, and give back the probability that they came from.
+pub proof fn words_read_back(chance: Probability) {
+  (head, digits) = (chance.words().0, chance.words().1)
+  claim chance.stored_value() == fraction.binary(digits, head % (1 << 63) - (1 << 61) - 64)
+  claim chance.is_likely() == (head >= 1 << 63)
+  claim Probability.from_words(head, digits) == chance
+}
+
 // What's stored is never more than a half, so it's the smaller of the chance and its complement.
 pub proof fn stores_the_smaller_side(chance: Probability) {
   claim whole(0).is_at_most(chance.stored_value())
