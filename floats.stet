@@ -36,7 +36,6 @@ pub fn from_float(chance: F64) -> Bounds fails Invalid {
   digits = Magnitude.of(units)
   size = Magnitude(digits.exponent + place, digits.fraction)
   proof {
-    prove size_of_float(chance) == fraction.binary(units, place) by { unfold size_of_float(chance) }
     magnitude.scaled_number_is_exact(units, place)
     point.storing_is_exact(size)
   }
@@ -67,7 +66,6 @@ pub fn Bounds.to_floats(self) -> (F64, F64) {
 proof fn zero_float_is_zero(x: F64) {
   claim if x == 0.0 { impossible().encloses(size_of_float(x)) }
 
-  unfold size_of_float(x)
   fraction.binary_of_zero(-1074)
   point.values_of_ends()
 }

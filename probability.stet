@@ -112,8 +112,6 @@ fn enclose_ratio(count: u64, total: u64) -> Bounds {
     fraction.quotients_compare(count, total, 0, 1)
     point.values_of_ends()
     fraction.quotients_compare(count, 1, total, 1)
-    prove not magnitude.one.is_below(most)
-    prove not most.is_below(least)
   }
 
   enclosing(least, most)
@@ -152,15 +150,15 @@ pub fn Bounds.is_certain(self) -> Bool { @lower == Probability.one() }
 // The chance that the event doesn't happen. Nothing is rounded.
 pub fn Bounds.complement(self) -> Bounds {
   claim every x: Fraction { result.encloses(x.complement()) == @encloses(x) } by {
-    point.complement_is_a_bound(@upper, x, :down)
+    // Each bound comes from the opposite one.
     point.complement_is_a_bound(@lower, x, :up)
+    point.complement_is_a_bound(@upper, x, :down)
   }
 
   claim never allocates
   claim never panics
   claim terminates
 
-  proof point.complement_reverses_order(@upper, @lower)
   Bounds { lower: @upper.complement(), upper: @lower.complement() }
 }
 
@@ -229,8 +227,8 @@ pub fn Bounds.every_time_in(self, years: Count) -> Bounds {
 
   // Square and multiply, so there's a step for each bit of the count and not for each year.
   var total = self
-  prove years >> (u64(years).bit_width() - 1) == 1
   for bit in reverse 0..u64(years).bit_width() - 1 {
+    // The bits that are done so far spell the number of years that `total` covers.
     invariant every x: Fraction {
       if @encloses(x) { total.encloses(x.power(years >> bit)) }
     }
@@ -283,7 +281,6 @@ fn enclosing(least: Magnitude, most: Magnitude) -> Bounds {
   claim if least.is_zero() { result.lower == Probability.zero() }
 
   proof {
-    point.storing_is_exact(least)
     point.storing_is_exact(most)
     magnitude.compares_by_value(most, least)
     point.compares_by_value(Probability.of(most), Probability.of(least))

@@ -25,7 +25,6 @@ pub proof fn stores_the_smaller_side(chance: Probability) {
   claim if chance.is_likely() { chance.stored_value().is_below(quotient(1, 2)) }
 
   point.value_from_tail(chance)
-  fraction.complement_of_ends()
 }
 
 // A probability and its complement add up to exactly 1.
@@ -74,8 +73,6 @@ pub proof fn sure_events_are_truly_sure(event: Bounds, x: Fraction) {
 
   claim if event.is_impossible() { x == whole(0) }
   claim if event.is_certain() { x == whole(1) }
-
-  sure_events_have_sure_values(event)
 }
 
 // Written bounds still enclose the true chance. So a possible event's upper bound is never written
@@ -89,8 +86,6 @@ pub proof fn decimals_enclose(event: Bounds, digits: probability.Digits, x: Frac
       and written_value(upper) is some(most)
       and x.is_at_most(most)
   }
-
-  unfold event.encloses(x)
 }
 
 // Enclosing the truth isn't enough, since bounds of 0 and 1 always do. A tiny risk also keeps its
@@ -115,7 +110,6 @@ pub proof fn sure_events_have_sure_values(event: Bounds) {
   claim event.is_impossible() == (event.upper.value() == whole(0))
   claim event.is_certain() == (event.lower.value() == whole(1))
 
-  point.values_of_ends()
   point.has_one_form(event.upper, Probability.zero())
   point.has_one_form(event.lower, Probability.one())
 }

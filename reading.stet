@@ -69,11 +69,7 @@ fn parse_signed(text: Str) -> Bounds fails Invalid {
   }
 
   (is_negative, unsigned) = split_sign(text)
-  proof {
-    unfold signed_value(text)
-    if digits_and_power(unsigned) is some((n, power)) { negative_is_no_chance(n, power) }
-  }
-
+  proof if digits_and_power(unsigned) is some((n, power)) { negative_is_no_chance(n, power) }
   bounds = parse_unsigned(unsigned)
   if is_negative and not bounds.is_impossible() { fail :out_of_range }
   bounds

@@ -150,13 +150,14 @@ inline fn tally(
     for j in first..min(at + 1, reached.size) {
       invariant one_fewer.rounds_to_one(direction) == (j <= so_far)
       invariant every k in first..j { reached[k].rounds_to_one(direction) == (k < with_this) }
-      invariant is_tally(one_fewer, j, chances, at, direction)
       invariant every k in first..j { is_tally(reached[k], k + 1, chances, at + 1, direction) }
 
+      // This is the count below j, as it was before this event.
+      invariant is_tally(one_fewer, j, chances, at, direction)
+
       // The counts that are still to come don't include this event yet.
-      invariant every k in j..reached.size { reached[k].rounds_to_one(direction) == (k < so_far) }
       invariant every k in j..reached.size { is_tally(reached[k], k + 1, chances, at, direction) }
-      invariant every k in at + 1..reached.size { reached[k] == Probability.zero() }
+      invariant every k in j..reached.size { reached[k].rounds_to_one(direction) == (k < so_far) }
 
       before = reached[j]
       proof blend_counts_one_more(chance, one_fewer, before, j + 1, chances, at, direction)

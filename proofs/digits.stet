@@ -21,19 +21,13 @@ proof fn digits_join(a: [u8], b: [u8]) {
 
   claim number(a + b) == number(a) * pow10(b.size) + number(b)
 
-  if b.size > 0 {
-    digits_join(a, b[..b.size - 1])
-    prove (a + b)[..a.size + b.size - 1] == a + b[..b.size - 1]
-  }
+  if b.size > 0 { digits_join(a, b[..b.size - 1]) }
 }
 
 proof fn digits_split(digits: [u8], at: Int) {
   require 0 <= at <= digits.size
 
   claim number(digits) == number(digits[..at]) * pow10(digits.size - at) + number(digits[at..])
-
-  digits_join(digits[..at], digits[at..])
-  prove digits[..at] + digits[at..] == digits
 }
 
 proof fn digits_fit(digits: [u8]) {
@@ -51,10 +45,6 @@ proof fn first_digit_decides(digits: [u8]) {
 
   unit = pow10(digits.size - 1)
   claim (digits[0] - '0') * unit <= number(digits) < (digits[0] - '0' + 1) * unit
-
-  digits_split(digits, 1)
-  digits_fit(digits[1..])
-  prove number(digits[..1]) == digits[0] - '0'
 }
 
 // Trimming zeros off a number's digits only changes its exponent.
@@ -74,12 +64,10 @@ proof fn trimming_zeros(all: [u8], power: Int) {
   prove digits == all[start..end]
   digits_fit(all)
   if digits.size > 0 {
-    prove start == all.skip(0, "0")
     digits_split(all, end)
     digits_fit(all[end..])
     digits_split(all[..end], start)
     digits_fit(all[..start])
-    prove all[..end][..start] == all[..start] and all[..end][start..] == digits
     prove number(all) == number(digits) * pow10(all.size - end)
     fraction.scientific_shifts(number(digits), all.size - end, power)
   }

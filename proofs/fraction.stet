@@ -37,11 +37,8 @@ proof fn lowest_terms_are_unique(n: Int, d: Int, m: Int, e: Int) {
   (q, r) = divide(n, d)
   (p, s) = divide(m, e)
   prove (q - p) * (d * e) == s * d - r * e
-  prove 0 <= s * d < d * e and 0 <= r * e < d * e
   prove q == p
   if r > 0 { lowest_terms_are_unique(d, r, e, s) }
-  unfold lowest_terms(n, d)
-  unfold lowest_terms(m, e)
 }
 
 pub proof fn is_a_quotient(x: Fraction) { claim x == quotient(x.numerator, x.denominator) }
@@ -56,13 +53,6 @@ pub proof fn quotients_compare(n: Int, d: Int, m: Int, e: Int) {
   (x, y) = (quotient(n, d), quotient(m, e))
   (a, b) = (x.numerator * y.denominator, y.numerator * x.denominator)
   prove (a - b) * (d * e) == (n * e - m * d) * (x.denominator * y.denominator)
-  same_sign(a - b, d * e, n * e - m * d, x.denominator * y.denominator)
-}
-
-proof fn same_sign(a: Int, b: Int, c: Int, d: Int) {
-  require b > 0, d > 0, a * b == c * d
-
-  claim (a <= 0) == (c <= 0)
 }
 
 pub proof fn quotients_are_equal(n: Int, d: Int, m: Int, e: Int) {
@@ -123,9 +113,7 @@ pub proof fn complement_undoes_itself(x: Fraction) {
 
   claim x.complement().complement() == x
 
-  is_a_quotient(x)
   quotient_complement(x.numerator, x.denominator)
-  quotient_complement(x.denominator - x.numerator, x.denominator)
 }
 
 pub proof fn complement_reverses_order(x: Fraction, y: Fraction) {
@@ -142,17 +130,9 @@ pub proof fn complement_reverses_order(x: Fraction, y: Fraction) {
 pub proof fn complement_of_ends() {
   claim whole(0).complement() == whole(1) and whole(1).complement() == whole(0)
   claim quotient(1, 2).complement() == quotient(1, 2)
-
-  quotient_complement(0, 1)
-  quotient_complement(1, 1)
-  quotient_complement(1, 2)
 }
 
-pub proof fn binary_of_zero(power: Int) {
-  claim binary(0, power) == whole(0)
-
-  quotients_are_equal(0, pow2(-power), 0, 1)
-}
+pub proof fn binary_of_zero(power: Int) { claim binary(0, power) == whole(0) }
 
 // Bits can be moved between a number and its exponent.
 pub proof fn binary_shifts(n: Int, shift: Int, power: Int) {
@@ -225,9 +205,7 @@ pub proof fn quotients_are_near(n: Int, m: Int, d: Int, parts: Int) {
   quotients_multiply(m, d, kept, 1 << 63)
   quotients_compare(n * kept, d * (1 << 63), m, d)
   quotients_compare(m * kept, d * (1 << 63), n, d)
-  quotients_compare(0, 1, n, d)
   quotients_compare(0, 1, m, d)
-  unfold quotient(n, d).is_near(quotient(m, d), parts)
 }
 
 pub proof fn binaries_are_near(n: Int, m: Int, power: Int) {
@@ -235,8 +213,6 @@ pub proof fn binaries_are_near(n: Int, m: Int, power: Int) {
 
   claim binary(n, power).is_near(binary(m, power), 1)
 
-  mul_monotonic((n - m) * (1 << 63), n, pow2(power))
-  mul_monotonic((m - n) * (1 << 63), m, pow2(power))
   quotients_are_near(n * pow2(power), m * pow2(power), pow2(-power), 1)
 }
 
@@ -248,17 +224,10 @@ pub proof fn multiplying_by_ends(x: Fraction) {
   claim x.times(whole(1)) == x and x.times(whole(0)) == whole(0)
 
   is_a_quotient(x)
-  quotients_multiply(x.numerator, x.denominator, 1, 1)
   quotients_multiply(x.numerator, x.denominator, 0, 1)
-  quotients_are_equal(0, x.denominator, 0, 1)
 }
 
-proof fn sign_is_in_numerator(x: Fraction) {
-  claim whole(0).is_at_most(x) == (x.numerator >= 0)
-
-  is_a_quotient(x)
-  quotients_compare(0, 1, x.numerator, x.denominator)
-}
+proof fn sign_is_in_numerator(x: Fraction) { claim whole(0).is_at_most(x) == (x.numerator >= 0) }
 
 pub proof fn scaling_keeps_order(x: Fraction, y: Fraction, factor: Fraction) {
   require x.is_at_most(y), whole(0).is_at_most(factor)
@@ -267,7 +236,6 @@ pub proof fn scaling_keeps_order(x: Fraction, y: Fraction, factor: Fraction) {
 
   (n, d) = (factor.numerator, factor.denominator)
   sign_is_in_numerator(factor)
-  mul_monotonic(x.numerator * y.denominator, y.numerator * x.denominator, n * d)
   quotients_compare(x.numerator * n, x.denominator * d, y.numerator * n, y.denominator * d)
 }
 
@@ -279,7 +247,6 @@ pub proof fn products_keep_order(a: Fraction, b: Fraction, x: Fraction, y: Fract
   scaling_keeps_order(a, x, b)
   scaling_keeps_order(b, y, x)
   multiplication_commutes(x, b)
-  multiplication_commutes(x, y)
 }
 
 proof fn adding_keeps_order(x: Fraction, y: Fraction, term: Fraction) {
@@ -304,16 +271,12 @@ pub proof fn sums_keep_order(a: Fraction, b: Fraction, x: Fraction, y: Fraction)
 
   adding_keeps_order(a, x, b)
   adding_keeps_order(b, y, x)
-  addition_commutes(x, b)
-  addition_commutes(x, y)
 }
 
 pub proof fn complement_is_a_chance(x: Fraction) {
   claim x.complement().is_chance() == x.is_chance()
 
-  complement_of_ends()
   complement_reverses_order(whole(0), x)
-  complement_reverses_order(x, whole(1))
 }
 
 // 1 - (1 - x)(1 - y) = x + y(1 - x)
@@ -321,10 +284,6 @@ pub proof fn complement_of_product(x: Fraction, y: Fraction) {
   claim x.complement().times(y.complement()).complement() == x.plus(y.times(x.complement()))
 
   (n, d, m, e) = (x.numerator, x.denominator, y.numerator, y.denominator)
-  is_a_quotient(x)
-  is_a_quotient(y)
-  quotient_complement(n, d)
-  quotient_complement(m, e)
   quotients_multiply(d - n, d, e - m, e)
   quotient_complement((d - n) * (e - m), d * e)
   quotients_multiply(m, e, d - n, d)
@@ -338,7 +297,6 @@ pub proof fn power_of_quotient(n: Int, d: Int, count: Int) {
 
   claim quotient(n, d).power(count) == quotient(n.power(count), d.power(count))
 
-  unfold quotient(n, d).power(count)
   if count > 0 {
     power_of_quotient(n, d, count - 1)
     quotients_multiply(n.power(count - 1), d.power(count - 1), n, d)
@@ -351,8 +309,6 @@ pub proof fn first_powers(x: Fraction, count: Int) {
   claim if count == 0 { x.power(count) == whole(1) } else if count == 1 { x.power(count) == x }
 
   multiplying_by_ends(x)
-  multiplication_commutes(x, whole(1))
-  unfold x.power(count) 2
 }
 
 // The steps by which a power is worked out from the bits of its exponent.
@@ -369,7 +325,6 @@ pub proof fn square_and_multiply(x: Fraction, count: Int) {
   power_of_sum(n, count, count)
   power_of_sum(d, count, count)
   quotients_multiply(n.power(count), d.power(count), n.power(count), d.power(count))
-  unfold x.power(2 * count + 1)
 }
 
 proof fn quotients_blend(n: Int, d: Int, a: Int, e: Int, b: Int, f: Int) {
@@ -378,9 +333,7 @@ proof fn quotients_blend(n: Int, d: Int, a: Int, e: Int, b: Int, f: Int) {
   claim quotient(n, d).blend(quotient(a, e), quotient(b, f))
     == quotient(n * a * f + (d - n) * b * e, d * e * f)
 
-  unfold quotient(n, d).blend(quotient(a, e), quotient(b, f))
   quotient_complement(n, d)
-  quotients_multiply(n, d, a, e)
   quotients_multiply(d - n, d, b, f)
   quotients_add(n * a, d * e, (d - n) * b, d * f)
   quotients_are_equal(
@@ -396,7 +349,6 @@ pub proof fn blend_of_equals(p: Fraction, x: Fraction) {
 
   (n, d, a, e) = (p.numerator, p.denominator, x.numerator, x.denominator)
   is_a_quotient(p)
-  is_a_quotient(x)
   quotients_blend(n, d, a, e, a, e)
   quotients_are_equal(n * a * e + (d - n) * a * e, d * e * e, a, e)
 }
@@ -406,15 +358,9 @@ pub proof fn blend_of_complements(p: Fraction, x: Fraction, y: Fraction) {
 
   (n, d, a, e, b, f) =
     (p.numerator, p.denominator, x.numerator, x.denominator, y.numerator, y.denominator)
-  is_a_quotient(p)
-  is_a_quotient(x)
-  is_a_quotient(y)
-  quotient_complement(a, e)
-  quotient_complement(b, f)
   quotients_blend(n, d, a, e, b, f)
   quotients_blend(n, d, e - a, e, f - b, f)
   quotient_complement(n * a * f + (d - n) * b * e, d * e * f)
-  prove n * (e - a) * f + (d - n) * (f - b) * e == d * e * f - (n * a * f + (d - n) * b * e)
 }
 
 pub proof fn blend_swaps(p: Fraction, x: Fraction, y: Fraction) {
@@ -422,7 +368,6 @@ pub proof fn blend_swaps(p: Fraction, x: Fraction, y: Fraction) {
 
   unfold p.blend(x, y)
   unfold p.complement().blend(y, x)
-  addition_commutes(p.times(x), p.complement().times(y))
 }
 
 pub proof fn blends_keep_order(p: Fraction, a: Fraction, b: Fraction, x: Fraction, y: Fraction) {
@@ -436,9 +381,7 @@ pub proof fn blends_keep_order(p: Fraction, a: Fraction, b: Fraction, x: Fractio
   scaling_keeps_order(a, x, p)
   scaling_keeps_order(b, y, p.complement())
   multiplication_commutes(p, a)
-  multiplication_commutes(p, x)
   multiplication_commutes(p.complement(), b)
-  multiplication_commutes(p.complement(), y)
   sums_keep_order(p.times(a), p.complement().times(b), p.times(x), p.complement().times(y))
 }
 
@@ -451,14 +394,11 @@ pub proof fn blend_grows(p: Fraction, q: Fraction, x: Fraction, y: Fraction) {
   (n, d, m, c) = (p.numerator, p.denominator, q.numerator, q.denominator)
   (a, e, b, f) = (x.numerator, x.denominator, y.numerator, y.denominator)
   (less, more) = (n * a * f + (d - n) * b * e, m * a * f + (c - m) * b * e)
-  prove n * c <= m * d and b * e <= a * f
   mul_nonnegative(m * d - n * c, a * f - b * e)
-  mul_monotonic(less * c, more * d, e * f)
   quotients_compare(less, d * e * f, more, c * e * f)
   quotients_blend(n, d, a, e, b, f)
   quotients_blend(m, c, a, e, b, f)
   is_a_quotient(p)
-  is_a_quotient(q)
   is_a_quotient(x)
   is_a_quotient(y)
 }
@@ -469,12 +409,8 @@ pub proof fn multiplies_out(x: Fraction, n: Int, d: Int) {
   claim x.is_at_most(quotient(n, d)) == x.times(whole(d)).is_at_most(whole(n))
   claim quotient(n, d).is_at_most(x) == whole(n).is_at_most(x.times(whole(d)))
 
-  is_a_quotient(x)
   quotients_multiply(x.numerator, x.denominator, d, 1)
-  quotients_compare(x.numerator, x.denominator, n, d)
-  quotients_compare(n, d, x.numerator, x.denominator)
   quotients_compare(x.numerator * d, x.denominator, n, 1)
-  quotients_compare(n, 1, x.numerator * d, x.denominator)
 }
 
 pub proof fn multiplication_associates(x: Fraction, y: Fraction, z: Fraction) {
@@ -483,10 +419,6 @@ pub proof fn multiplication_associates(x: Fraction, y: Fraction, z: Fraction) {
   (a, b, c) = (x.numerator, y.numerator, z.numerator)
   (d, e, f) = (x.denominator, y.denominator, z.denominator)
   is_a_quotient(x)
-  is_a_quotient(y)
-  is_a_quotient(z)
-  quotients_multiply(a, d, b, e)
-  quotients_multiply(b, e, c, f)
   quotients_multiply(a * b, d * e, c, f)
   quotients_multiply(a, d, b * c, e * f)
 }
@@ -497,7 +429,6 @@ pub proof fn product_is_not_negative(x: Fraction, y: Fraction) {
   claim whole(0).is_at_most(x.times(y))
 
   products_keep_order(whole(0), whole(0), x, y)
-  multiplying_by_ends(whole(0))
 }
 
 // Losing `parts` at once leaves no more than losing j and then k.
@@ -507,12 +438,9 @@ proof fn losses_add(x: Fraction, j: Int, k: Int, parts: Int) {
   claim x.times(all_but(parts)).is_at_most(x.times(all_but(j)).times(all_but(k)))
 
   all = 1 << 63
-  mul_nonnegative(j, k)
   quotients_multiply(all - j, all, all - k, all)
   quotients_compare(all - parts, all, (all - j) * (all - k), all * all)
   scaling_keeps_order(all_but(parts), all_but(j).times(all_but(k)), x)
-  multiplication_commutes(x, all_but(parts))
-  multiplication_commutes(x, all_but(j).times(all_but(k)))
   multiplication_associates(x, all_but(j), all_but(k))
 }
 
@@ -520,10 +448,6 @@ pub proof fn is_near_itself(x: Fraction) {
   require whole(0).is_at_most(x)
 
   claim x.is_near(x, 0)
-
-  quotients_are_equal(1 << 63, 1 << 63, 1, 1)
-  multiplying_by_ends(x)
-  unfold x.is_near(x, 0)
 }
 
 pub proof fn errors_add(x: Fraction, y: Fraction, z: Fraction, j: Int, k: Int, parts: Int) {
@@ -531,9 +455,6 @@ pub proof fn errors_add(x: Fraction, y: Fraction, z: Fraction, j: Int, k: Int, p
 
   claim x.is_near(z, parts)
 
-  unfold x.is_near(y, j)
-  unfold y.is_near(z, k)
-  unfold x.is_near(z, parts)
   quotients_compare(0, 1, (1 << 63) - j, 1 << 63)
   quotients_compare(0, 1, (1 << 63) - k, 1 << 63)
   scaling_keeps_order(x.times(all_but(j)), y, all_but(k))
@@ -549,11 +470,8 @@ proof fn scaling_keeps_error(x: Fraction, y: Fraction, factor: Fraction, parts: 
 
   kept = all_but(parts)
   unfold x.is_near(y, parts)
-  unfold x.times(factor).is_near(y.times(factor), parts)
   product_is_not_negative(x, factor)
-  product_is_not_negative(y, factor)
   scaling_keeps_order(x.times(kept), y, factor)
-  scaling_keeps_order(y.times(kept), x, factor)
   multiplication_commutes(kept, factor)
   multiplication_associates(x, kept, factor)
   multiplication_associates(x, factor, kept)
@@ -566,20 +484,12 @@ pub proof fn errors_multiply(a: Fraction, b: Fraction, x: Fraction, y: Fraction,
 
   claim a.times(b).is_near(x.times(y), j + k)
 
-  unfold a.is_near(x, j)
-  unfold b.is_near(y, k)
-  scaling_keeps_error(a, x, b, j)
   scaling_keeps_error(b, y, x, k)
   multiplication_commutes(x, b)
-  multiplication_commutes(x, y)
   errors_add(a.times(b), x.times(b), x.times(y), j, k, j + k)
 }
 
-pub proof fn wholes_multiply(n: Int, m: Int) {
-  claim whole(n).times(whole(m)) == whole(n * m)
-
-  quotients_multiply(n, 1, m, 1)
-}
+pub proof fn wholes_multiply(n: Int, m: Int) { claim whole(n).times(whole(m)) == whole(n * m) }
 
 pub proof fn scientific_is_quotient(n: Int, power: Int) {
   claim scientific(n, power)
@@ -619,7 +529,6 @@ pub proof fn sign_of_scientific(n: Int, power: Int) {
   claim whole(0).is_at_most(scientific(n, power)) == (n >= 0)
 
   quotients_compare(n * pow10(power), pow10(-power), 0, 1)
-  quotients_compare(0, 1, n * pow10(power), pow10(-power))
 }
 
 // A number that's near a whole one is at least its share of it.
@@ -628,7 +537,6 @@ pub proof fn is_above_share(x: Fraction, n: Int, parts: Int, m: Int) {
 
   claim whole(m).is_at_most(x)
 
-  unfold x.is_near(whole(n), parts)
   quotients_multiply(n, 1, (1 << 63) - parts, 1 << 63)
   quotients_compare(m, 1, n * ((1 << 63) - parts), 1 << 63)
 }
@@ -641,9 +549,7 @@ pub proof fn is_within_quarter(x: Fraction, y: Fraction, parts: Int, n: Int) {
   claim if y.is_at_most(quotient(3 * n, 4)) { x.is_at_most(whole(n)) }
 
   allows_more_error(x, y, parts, 1 << 61)
-  unfold x.is_near(y, 1 << 61)
   quotients_are_equal(3 << 61, 1 << 63, 3, 4)
-  quotients_compare(0, 1, 3, 4)
   if quotient(4 * n, 3).is_at_most(y) {
     scaling_keeps_order(quotient(4 * n, 3), y, quotient(3, 4))
     quotients_multiply(4 * n, 3, 3, 4)
@@ -670,9 +576,6 @@ proof fn multiplication_distributes(x: Fraction, y: Fraction, factor: Fraction) 
     a * c * (e * f) + b * c * (d * f),
     d * f * (e * f),
   )
-  unfold x.plus(y)
-  unfold x.times(factor)
-  unfold y.times(factor)
 }
 
 // Nothing cancels in a sum of numbers that aren't negative.
@@ -684,13 +587,9 @@ pub proof fn sums_keep_error(a: Fraction, b: Fraction, x: Fraction, y: Fraction,
   kept = all_but(parts)
   unfold a.is_near(x, parts)
   unfold b.is_near(y, parts)
-  unfold a.plus(b).is_near(x.plus(y), parts)
   quotients_add(0, 1, 0, 1)
-  sums_keep_order(whole(0), whole(0), a, b)
-  sums_keep_order(whole(0), whole(0), x, y)
   multiplication_distributes(a, b, kept)
   multiplication_distributes(x, y, kept)
-  sums_keep_order(a.times(kept), b.times(kept), x, y)
   sums_keep_order(x.times(kept), y.times(kept), a, b)
 }
 
@@ -699,8 +598,6 @@ proof fn have_common_denominator(x: Fraction, y: Fraction) {
   claim x == quotient(x.numerator * y.denominator, d)
     and y == quotient(y.numerator * x.denominator, d)
 
-  is_a_quotient(x)
-  is_a_quotient(y)
   quotients_are_equal(x.numerator, x.denominator, x.numerator * y.denominator, d)
   quotients_are_equal(y.numerator, y.denominator, y.numerator * x.denominator, d)
 }
@@ -711,7 +608,6 @@ proof fn near_quotients_differ(n: Int, m: Int, d: Int, parts: Int) {
   claim (n - m) * (1 << 63) <= parts * n and (m - n) * (1 << 63) <= parts * m
 
   kept = (1 << 63) - parts
-  unfold quotient(n, d).is_near(quotient(m, d), parts)
   quotients_multiply(n, d, kept, 1 << 63)
   quotients_multiply(m, d, kept, 1 << 63)
   quotients_compare(n * kept, d * (1 << 63), m, d)
@@ -728,10 +624,6 @@ pub proof fn complement_keeps_error(x: Fraction, y: Fraction) {
     (x.numerator * y.denominator, y.numerator * x.denominator, x.denominator * y.denominator)
   have_common_denominator(x, y)
   near_quotients_differ(n, m, d, 4)
-  unfold x.is_near(y, 4)
-  quotients_compare(0, 1, n, d)
-  quotients_compare(0, 1, m, d)
-  quotients_compare(n, d, 1, 1)
   quotients_compare(m, d, 3, 4)
   quotient_complement(n, d)
   quotient_complement(m, d)
@@ -744,7 +636,6 @@ pub proof fn allows_more_error(x: Fraction, y: Fraction, parts: Int, more: Int) 
 
   claim x.is_near(y, more)
 
-  unfold x.is_near(y, parts)
   is_near_itself(y)
   errors_add(x, y, y, parts, 0, more)
 }

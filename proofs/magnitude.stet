@@ -4,11 +4,9 @@ part of magnitude
 internal proof fn compares_by_value(a: Magnitude, b: Magnitude) {
   claim a.is_below(b) == a.value().is_below(b.value())
 
-  if a.exponent < b.exponent {
-    lower_exponent_is_less(a, b)
-  } else if b.exponent < a.exponent {
+  if b.exponent < a.exponent {
     lower_exponent_is_less(b, a)
-  } else {
+  } else if a.exponent == b.exponent {
     fraction.binaries_compare(b.fraction, a.fraction, a.exponent - 64)
   }
 }
@@ -27,10 +25,6 @@ internal proof fn values_of_constants() {
   claim zero.value() == whole(0) and half.value() == quotient(1, 2) and one.value() == whole(1)
 
   fraction.binary_of_zero(zero_exponent - 64)
-  fraction.binary_is_quotient(1 << 63, -64)
-  fraction.quotients_are_equal(1 << 63, 1 << 64, 1, 2)
-  fraction.binary_is_quotient(1 << 63, -63)
-  fraction.quotients_are_equal(1 << 63, 1 << 63, 1, 1)
 }
 
 internal proof fn is_never_negative(a: Magnitude) {
@@ -38,8 +32,6 @@ internal proof fn is_never_negative(a: Magnitude) {
   claim (a.value() == whole(0)) == a.is_zero()
 
   fraction.binary_of_zero(a.exponent - 64)
-  fraction.binaries_compare(0, a.fraction, a.exponent - 64)
-  fraction.binaries_compare(a.fraction, 0, a.exponent - 64)
 }
 
 // Whether `kept` is n / unit, rounded in this direction by no more than 1.
@@ -64,10 +56,8 @@ proof fn top_bits_are_near(m: Magnitude, n: Int, power: Int, direction: Directio
 
   dropped = m.exponent - 64 - power
   held = Int(m.fraction) << dropped
-  mul_monotonic(1 << 63, m.fraction, 1 << dropped)
   fraction.binary_shifts(m.fraction, dropped, power)
   fraction.binaries_compare(held, n, power)
-  fraction.binaries_compare(n, held, power)
   fraction.binaries_are_near(held, n, power)
 }
 
@@ -84,20 +74,15 @@ proof fn rounding_keeps_top(
   require m.fraction * unit <= n < (m.fraction + 1) * unit, is_inexact == (m.fraction * unit != n)
 
   claim m.rounded(is_inexact, direction).keeps_top_of(n, power, direction)
-
-  shift_of_sum(m.exponent - 64 - power, 1)
 }
 
 internal proof fn whole_number_is_exact(n: u64) {
   claim Magnitude.of(n).value() == whole(n)
 
   shift = n.leading_zeros()
-  if n == 0 {
-    values_of_constants()
-  } else {
+  if n > 0 {
     prove Magnitude.of(n).fraction == Int(n) << shift
     fraction.binary_shifts(n, shift, -shift)
-    fraction.binary_is_quotient(n, 0)
   }
 }
 
@@ -126,15 +111,12 @@ proof fn product_bits(a: Magnitude, b: Magnitude, direction: Direction) {
 
   claim 0 < n < 1 << 128
 
-  mul_monotonic(a.fraction, u64.max_value(), b.fraction)
-  mul_monotonic(1 << 63, a.fraction, b.fraction)
   (high, low): (u64, u64) = (a.fraction.mul_high(b.fraction), a.fraction *% b.fraction)
   prove n == high * (1 << 64) + low and high >= 1 << 62
   if power + width > zero_exponent {
     if width == 128 {
       cut = Magnitude { exponent: power + 128, fraction: high }
       prove a.times(b, direction) == cut.rounded(low != 0, direction)
-      rounding_keeps_top(cut, low != 0, n, power, direction)
     } else {
       prove (high <<% 1) | ((low >> 63) & 1) == 2 * high + low / (1 << 63)
       cut = Magnitude { exponent: power + 127, fraction: (high <<% 1) | ((low >> 63) & 1) }
@@ -177,7 +159,6 @@ internal proof fn product_is_rounded(a: Magnitude, b: Magnitude, direction: Dire
 proof fn zero_is_exact(power: Int) {
   claim zero.value() == binary(0, power) and zero.value().is_near(zero.value(), 1)
 
-  values_of_constants()
   fraction.binary_of_zero(power)
   fraction.binaries_are_near(0, 0, power)
 }
@@ -189,7 +170,6 @@ proof fn underflow_is_rounded(n: Int, width: Int, power: Int, direction: Directi
 
   shift = zero_exponent - power
   fraction.binary_shifts(1, 63, zero_exponent - 63)
-  fraction.binary_shifts(1, shift, power)
   fraction.binaries_compare(1 << shift, n, power)
   fraction.binaries_compare(n, 0, power)
   zero_is_exact(power)
@@ -202,11 +182,7 @@ proof fn shift_splits(bits: u64, distance: Int) {
   claim kept * (1 << distance) <= bits < (kept + 1) * (1 << distance)
   claim is_inexact == (kept * (1 << distance) != bits)
 
-  if distance >= 64 {
-    shift_of_sum(64, distance - 64)
-  } else {
-    prove kept == bits / (1 << distance)
-  }
+  if distance >= 64 { shift_of_sum(64, distance - 64) }
 }
 
 proof fn halving_carries(low: u64) { claim (low >> 1) | top_bit == low / 2 + top_bit }
@@ -230,11 +206,8 @@ proof fn sum_bits(a: Magnitude, b: Magnitude, direction: Direction) {
     halving_carries(low)
     cut = Magnitude { exponent: a.exponent + 1, fraction: (low >> 1) | top_bit }
     prove cut.fraction == top / 2 and ((low & 1) != 0) == (top % 2 == 1)
-    prove a.plus(b, direction) == cut.rounded(is_inexact or (low & 1) != 0, direction)
-    shift_of_sum(distance, 1)
     prove top * (1 << distance)
       == (top / 2) * (1 << (distance + 1)) + if top % 2 == 1 { 1 << distance } else { 0 }
-    rounding_keeps_top(cut, is_inexact or (low & 1) != 0, n, b.exponent - 64, direction)
   }
 }
 
@@ -247,7 +220,6 @@ internal proof fn sum_is_rounded(a: Magnitude, b: Magnitude, direction: Directio
   if a.exponent < b.exponent {
     sum_is_rounded(b, a, direction)
     fraction.addition_commutes(a.value(), b.value())
-    prove a.plus(b, direction) == b.plus(a, direction)
     return
   }
 
@@ -256,7 +228,6 @@ internal proof fn sum_is_rounded(a: Magnitude, b: Magnitude, direction: Directio
   fraction.binaries_add(Int(a.fraction) << distance, b.fraction, power)
   if a.is_zero() {
     prove a.plus(b, direction) == zero
-    zero_is_exact(power)
   } else {
     sum_bits(a, b, direction)
     top_bits_are_near(
@@ -274,7 +245,6 @@ proof fn complement_of_binary(n: Int, power: Int) {
   claim binary(n, power).complement() == binary((1 << -power) - n, power)
 
   fraction.binary_is_quotient(n, power)
-  fraction.binary_is_quotient((1 << -power) - n, power)
   fraction.quotient_complement(n, 1 << -power)
 }
 
@@ -284,7 +254,6 @@ internal proof fn difference_is_rounded(a: Magnitude, direction: Direction) {
   claim a.from_one(direction).is_rounded_from(a.value().complement(), direction)
 
   power = a.exponent - 64
-  shift_splits(a.fraction, -a.exponent)
   shift_of_sum(64, -a.exponent)
   complement_of_binary(a.fraction, power)
   top_bits_are_near(a.from_one(direction), (1 << -power) - a.fraction, power, direction)
@@ -297,12 +266,10 @@ internal proof fn difference_is_exact(a: Magnitude) {
 
   if a == one {
     values_of_constants()
-    fraction.complement_of_ends()
   } else {
     rest: u64 = 0 -% a.fraction
     shift = rest.leading_zeros()
     prove Magnitude.of(rest).fraction == Int(rest) << shift
-    complement_of_binary(a.fraction, -64)
     fraction.binary_shifts(rest, shift, -64 - shift)
   }
 }
@@ -323,11 +290,7 @@ internal proof fn product_is_a_bound(
   product_is_rounded(a, b, direction)
   is_never_negative(a)
   is_never_negative(b)
-  if direction is :up {
-    fraction.products_keep_order(x, y, a.value(), b.value())
-  } else {
-    fraction.products_keep_order(a.value(), b.value(), x, y)
-  }
+  if direction is :up { fraction.products_keep_order(x, y, a.value(), b.value()) }
 }
 
 internal proof fn sum_is_a_bound(
@@ -343,11 +306,7 @@ internal proof fn sum_is_a_bound(
   claim direction.leads(x.plus(y), to: a.plus(b, direction).value())
 
   sum_is_rounded(a, b, direction)
-  if direction is :up {
-    fraction.sums_keep_order(x, y, a.value(), b.value())
-  } else {
-    fraction.sums_keep_order(a.value(), b.value(), x, y)
-  }
+  if direction is :up { fraction.sums_keep_order(x, y, a.value(), b.value()) }
 }
 
 internal proof fn two_halves_fit(a: Magnitude, b: Magnitude, direction: Direction) {
@@ -393,13 +352,11 @@ proof fn quotient_is_rounded(a: Magnitude, b: Magnitude, direction: Direction) {
   prove direction.leads(a.value(), to: near.times(b.value())) by {
     fraction.binaries_multiply(kept + step, exponent - 64, b.fraction, b.exponent - 64)
     fraction.binaries_compare(n, (kept + step) * b.fraction, power)
-    fraction.binaries_compare((kept + step) * b.fraction, n, power)
   }
 
   if exponent > zero_exponent {
     rounding_adds_one(Magnitude { exponent, fraction: kept }, remainder != 0, direction)
   } else {
-    prove a.over(b, direction) == underflow(direction)
     underflow_is_rounded(kept, 64, exponent - 64, direction)
     is_never_negative(b)
     if direction is :up {
@@ -407,7 +364,6 @@ proof fn quotient_is_rounded(a: Magnitude, b: Magnitude, direction: Direction) {
       fraction.binary_shifts(1, zero_exponent - exponent + 64, exponent - 64)
       shift_of_sum(zero_exponent - exponent, 64)
       fraction.binaries_compare(kept + step, 1 << (zero_exponent - exponent + 64), exponent - 64)
-      fraction.scaling_keeps_order(near, smallest.value(), b.value())
     } else {
       fraction.scaling_keeps_order(zero.value(), near, b.value())
     }
@@ -452,7 +408,6 @@ internal proof fn units_are_a_bound(m: Magnitude, place: Int, direction: Directi
   shift_splits(m.fraction, distance)
   fraction.binary_shifts(units, distance, m.exponent - 64)
   fraction.binaries_compare(Int(units) << distance, m.fraction, m.exponent - 64)
-  fraction.binaries_compare(m.fraction, Int(units) << distance, m.exponent - 64)
 }
 
 // Rounding to a whole number doesn't pass any other whole number.
@@ -465,7 +420,6 @@ internal proof fn units_stay_between(m: Magnitude, most: Int, direction: Directi
   distance = 64 - m.exponent
   units_are_a_bound(m, 0, direction)
   shift_splits(m.fraction, distance)
-  fraction.binary_is_quotient(units, 0)
   fraction.binary_is_quotient(m.fraction, -distance)
   fraction.quotients_compare(1, 1, m.fraction, 1 << distance)
   fraction.quotients_compare(m.fraction, 1 << distance, most, 1)
@@ -488,7 +442,6 @@ internal proof fn exponent_gives_size(m: Magnitude, n: Int) {
 
   prove binary(1, m.exponent) == whole(pow2(m.exponent)) by { unfold binary(1, m.exponent) }
   fraction.quotients_compare(pow2(m.exponent - 1), 1, n, 1)
-  fraction.quotients_compare(n, 1, pow2(m.exponent), 1)
 }
 
 proof fn size_of_float_bits(units: u64, place: Int) {
@@ -497,8 +450,6 @@ proof fn size_of_float_bits(units: u64, place: Int) {
   bits = u64(((place + 1074) << 52) + units)
   claim fraction.size_of_float(F64.from_bits(bits)) == binary(units, place)
 
-  prove F64.from_bits(bits).bits() == bits
-  unfold fraction.size_of_float(F64.from_bits(bits))
   fraction.binary_shifts(1 << 52, 1, place)
 }
 
@@ -513,11 +464,7 @@ internal proof fn float_is_a_bound(m: Magnitude, direction: Direction) {
   place = max(m.exponent - 53, -1074)
   units = m.in_units_of(place, direction)
   units_are_a_bound(m, place, direction)
-  prove units <= 1 << 53 and (units >= 1 << 52 or place == -1074)
   size_of_float_bits(units, place)
-  bits = u64(((place + 1074) << 52) + units)
-  prove bits <= 0x3ff << 52
-  prove if direction is :down { (bits == 0x3ff << 52) == (m == one) }
 }
 
 // A product has the errors of both of its factors, and one more rounding.
@@ -537,8 +484,6 @@ internal proof fn product_adds_errors(
 
   claim a.times(b, direction).approximates(x.times(y), direction, parts)
 
-  unfold a.value().is_near(x, j)
-  unfold b.value().is_near(y, k)
   product_is_a_bound(a, b, x, y, direction)
   product_is_rounded(a, b, direction)
   fraction.errors_multiply(a.value(), b.value(), x, y, j, k)
@@ -552,13 +497,7 @@ internal proof fn product_adds_errors(
   )
 }
 
-proof fn one_is_a_power_of_ten(direction: Direction) {
-  claim one.is_power_of_ten(0, direction)
-
-  values_of_constants()
-  is_never_negative(one)
-  fraction.is_near_itself(whole(1))
-}
+proof fn one_is_a_power_of_ten(direction: Direction) { claim one.is_power_of_ten(0, direction) }
 
 proof fn next_powers_of_ten(total: Magnitude, n: Int, direction: Direction) {
   require total.is_power_of_ten(n, direction), 0 <= 2 * n <= largest_power_of_ten
@@ -569,7 +508,6 @@ proof fn next_powers_of_ten(total: Magnitude, n: Int, direction: Direction) {
 
   (ten, power, parts) = (Magnitude.of(10), whole(pow10(n)), max(3 * n - 1, 0))
   whole_number_is_exact(10)
-  is_never_negative(ten)
   fraction.is_near_itself(whole(10))
   pow10_of_sum(n, n)
   fraction.wholes_multiply(pow10(n), pow10(n))

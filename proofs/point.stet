@@ -8,24 +8,18 @@ internal proof fn value_from_tail(p: Probability) {
   claim p.is_likely() == quotient(1, 2).is_below(p.value())
   claim p.value().is_chance()
 
-  unfold p.value()
   magnitude.values_of_constants()
   magnitude.is_never_negative(p.tail())
   magnitude.compares_by_value(magnitude.half, p.tail())
   magnitude.compares_by_value(p.tail(), magnitude.half)
   fraction.complement_of_ends()
   fraction.complement_reverses_order(whole(0), p.tail().value())
-  fraction.complement_reverses_order(quotient(1, 2), p.tail().value())
-  prove whole(0).is_at_most(quotient(1, 2)) and quotient(1, 2).is_at_most(whole(1))
 }
 
 internal proof fn values_of_ends() {
   claim Probability.zero().value() == whole(0) and Probability.one().value() == whole(1)
 
-  value_from_tail(Probability.zero())
-  value_from_tail(Probability.one())
   magnitude.values_of_constants()
-  fraction.complement_of_ends()
 }
 
 internal proof fn complement_is_exact(p: Probability) {
@@ -61,14 +55,7 @@ internal proof fn storing_is_exact(chance: Magnitude) {
 
   claim Probability.of(chance).value() == chance.value()
 
-  value_from_tail(Probability.of(chance))
-  if magnitude.half.is_below(chance) {
-    prove Probability.of(chance).tail() == chance.exactly_from_one()
-      and Probability.of(chance).is_likely()
-    magnitude.difference_is_exact(chance)
-  } else {
-    prove Probability.of(chance).tail() == chance and not Probability.of(chance).is_likely()
-  }
+  if magnitude.half.is_below(chance) { magnitude.difference_is_exact(chance) }
 }
 
 internal proof fn chance_is_a_bound(p: Probability, direction: Direction) {
@@ -85,7 +72,6 @@ internal proof fn complement_is_a_bound(p: Probability, x: Fraction, direction: 
 
   complement_is_exact(p)
   fraction.complement_reverses_order(x, p.value())
-  fraction.complement_reverses_order(p.value(), x)
 }
 
 // A product of bounds is a bound on the product.
@@ -104,11 +90,7 @@ internal proof fn product_is_a_bound(
   product_is_rounded(a, b, direction)
   value_from_tail(a)
   value_from_tail(b)
-  if direction is :up {
-    fraction.products_keep_order(x, y, a.value(), b.value())
-  } else {
-    fraction.products_keep_order(a.value(), b.value(), x, y)
-  }
+  if direction is :up { fraction.products_keep_order(x, y, a.value(), b.value()) }
 }
 
 internal proof fn products_are_in_order(
@@ -137,7 +119,6 @@ proof fn product_is_rounded(a: Probability, b: Probability, direction: Direction
   value_from_tail(b)
   if not (a.is_likely() and b.is_likely()) {
     chance_is_a_bound(a, direction)
-    chance_is_a_bound(b, direction)
     magnitude.product_is_a_bound(
       a.chance(direction),
       b.chance(direction),
@@ -147,7 +128,6 @@ proof fn product_is_rounded(a: Probability, b: Probability, direction: Direction
     )
     product = a.chance(direction).times(b.chance(direction), direction)
     prove a.times(b, direction).tail() == product and not a.times(b, direction).is_likely()
-    value_from_tail(a.times(b, direction))
   } else if a.tail().is_below(b.tail()) {
     fraction.multiplication_commutes(a.value(), b.value())
     likely_product_is_a_bound(b.tail(), a.tail(), direction)
@@ -166,11 +146,7 @@ proof fn likely_product_is_a_bound(x: Magnitude, y: Magnitude, direction: Direct
   claim not magnitude.one.is_below(sum)
   claim direction.leads(truth, to: Probability.of(sum).complement().value())
 
-  magnitude.is_never_negative(y)
   magnitude.difference_is_rounded(x, reversed)
-  prove whole(0).is_at_most(x.value().complement()) by {
-    unfold x.from_one(reversed).value().is_near(x.value().complement(), 1)
-  }
 
   magnitude.product_is_a_bound(y, x.from_one(reversed), y.value(), x.value().complement(), reversed)
   magnitude.sum_is_a_bound(x, part, x.value(), y.value().times(x.value().complement()), reversed)
@@ -182,8 +158,6 @@ proof fn likely_product_is_a_bound(x: Magnitude, y: Magnitude, direction: Direct
 internal proof fn complement_reverses_order(a: Probability, b: Probability) {
   claim a.complement().is_below(b) == b.complement().is_below(a)
   claim b.complement().is_below(a.complement()) == a.is_below(b)
-
-  prove a.complement().tail() == a.tail() and b.complement().tail() == b.tail()
 }
 
 proof fn weighted_sum_is_a_bound(
@@ -206,7 +180,6 @@ proof fn weighted_sum_is_a_bound(
   magnitude.is_never_negative(weight)
   magnitude.is_never_negative(usual)
   magnitude.difference_is_rounded(weight, direction)
-  prove whole(0).is_at_most(w.complement()) by { unfold rest.value().is_near(w.complement(), 1) }
   magnitude.product_is_a_bound(weight, rare, w, x, direction)
   magnitude.product_is_a_bound(rest, usual, w.complement(), usual.value(), direction)
   magnitude.sum_is_a_bound(
@@ -218,7 +191,6 @@ proof fn weighted_sum_is_a_bound(
   )
   magnitude.two_halves_fit(rare_part, usual_part, direction)
   storing_is_exact(rare_part.plus(usual_part, direction))
-  unfold w.blend(x, usual.value())
 }
 
 proof fn blend_is_rounded(
@@ -249,7 +221,6 @@ proof fn blend_is_rounded(
     complement_is_a_bound(sum, weight.blend(rare.value(), usual.value()).complement(), direction)
   } else {
     value_from_tail(rare)
-    chance_is_a_bound(rare, direction)
     weighted_sum_is_a_bound(p.tail(), rare.chance(direction), usual.tail(), rare.value(), direction)
   }
 }
@@ -271,8 +242,6 @@ internal proof fn blend_is_a_bound(
   value_from_tail(p)
   if direction is :up {
     fraction.blends_keep_order(p.value(), x, y, if_so.value(), if_not.value())
-  } else {
-    fraction.blends_keep_order(p.value(), if_so.value(), if_not.value(), x, y)
   }
 }
 
@@ -315,7 +284,6 @@ proof fn unlikely_product_keeps_digits(a: Probability, b: Probability, direction
   value_from_tail(a)
   value_from_tail(b)
   value_from_tail(a.times(b, direction))
-  chance_is_rounded(a, direction)
   chance_is_rounded(b, direction)
   magnitude.product_adds_errors(a.chance(direction), b.chance(direction), x, y, direction, 1, 1, 4)
   prove x.times(y).is_at_most(quotient(1, 2)) by {
@@ -328,7 +296,6 @@ proof fn unlikely_product_keeps_digits(a: Probability, b: Probability, direction
     }
   }
 
-  fraction.quotients_compare(1, 2, 3, 4)
   fraction.complement_keeps_error(product.value(), x.times(y))
 }
 
@@ -343,11 +310,9 @@ proof fn likely_product_keeps_digits(x: Magnitude, y: Magnitude, direction: Dire
   claim not magnitude.one.is_below(sum)
   claim Probability.of(sum).complement().keeps_digits_of(p.times(q))
 
-  likely_product_is_a_bound(x, y, direction)
   magnitude.is_never_negative(x)
   magnitude.is_never_negative(y)
   fraction.is_near_itself(x.value())
-  fraction.is_near_itself(y.value())
   fraction.allows_more_error(x.value(), x.value(), 0, 2)
   magnitude.difference_is_rounded(x, reversed)
   magnitude.product_adds_errors(y, x.from_one(reversed), y.value(), p, reversed, 0, 1, 2)
@@ -357,8 +322,6 @@ proof fn likely_product_keeps_digits(x: Magnitude, y: Magnitude, direction: Dire
   fraction.errors_add(sum.value(), x.value().plus(part.value()), p.times(q).complement(), 1, 2, 4)
   prove p.times(q).complement().is_at_most(quotient(3, 4)) by {
     complement_is_over_half(x)
-    complement_is_over_half(y)
-    fraction.quotients_compare(0, 1, 1, 2)
     fraction.products_keep_order(quotient(1, 2), quotient(1, 2), p, q)
     fraction.quotients_multiply(1, 2, 1, 2)
     fraction.quotient_complement(1, 4)
@@ -376,9 +339,7 @@ proof fn complement_is_over_half(x: Magnitude) {
 
   claim quotient(1, 2).is_at_most(x.value().complement())
 
-  magnitude.values_of_constants()
   magnitude.compares_by_value(x, magnitude.half)
-  fraction.complement_of_ends()
   fraction.complement_reverses_order(x.value(), quotient(1, 2))
 }
 
@@ -388,7 +349,6 @@ internal proof fn union_keeps_digits(a: Probability, b: Probability, direction: 
   neither = a.complement().times(b.complement(), direction)
   claim neither.complement().keeps_digits_of(a.value().either(b.value()))
 
-  prove a.complement().tail() == a.tail() and b.complement().tail() == b.tail()
   product_keeps_digits(a.complement(), b.complement(), direction)
   complement_is_exact(a)
   complement_is_exact(b)

@@ -5,7 +5,6 @@ proof fn sure_events_stand_for_ends() {
   claim impossible().stands_for(whole(0)) and certain().stands_for(whole(1))
 
   point.values_of_ends()
-  fraction.quotients_compare(1, 1, 0, 1)
 }
 
 // How 0.digits / 10^zeros compares with a half and with 1.
@@ -24,22 +23,13 @@ proof fn size_of_decimal(digits: [u8], zeros: Int) {
   unit = pow10(digits.size - 1)
   first_digit_decides(digits)
   prove pow10(digits.size) == 10 * unit and unit <= n < 10 * unit
-  prove (n == unit) == (digits == "1") by {
-    prove n == 10 * number(digits[..digits.size - 1]) + digits[digits.size - 1] - '0'
-    if digits.size > 1 { prove unit == 10 * pow10(digits.size - 2) }
-  }
+  prove (n == unit) == (digits == "1")
 
-  prove (2 * n < 10 * unit) == (digits[0] < '5') by { cases digits[0] < '5' }
   fraction.scientific_is_quotient(n, -places)
-  if places < 0 {
-    prove n * pow10(-places) > 1
-    fraction.quotients_compare(n * pow10(-places), 1, 1, 1)
-  } else {
+  if places >= 0 {
     if zeros > 0 { pow10_grows(digits.size + 1, places) }
     if zeros < -1 { pow10_grows(places + 1, digits.size - 1) }
-    prove pow10(places + 1) == 10 * pow10(places)
     fraction.quotients_compare(n, pow10(places), 1, 1)
-    fraction.quotients_compare(1, 1, n, pow10(places))
   }
 }
 
@@ -66,25 +56,19 @@ proof fn leading_digits_enclose(digits: [u8], zeros: Int, start: Int, end: Int) 
   claim after_point(digits, zeros).is_at_most(quotient(most, divisor))
 
   (dropped, power) = (digits.size - end, -zeros - digits.size)
-  digits_fit(digits)
   digits_fit(digits[..start])
   digits_fit(digits[start..end])
   digits_fit(digits[end..])
   digits_split(digits, end)
   digits_split(digits[..end], start)
-  prove digits[..end][..start] == digits[..start] and digits[..end][start..] == digits[start..end]
   prove least * pow10(dropped) <= number(digits) <= most * pow10(dropped)
   pow10_of_sum(zeros + end, dropped)
-  prove 2 * least <= divisor
   pow10_grows(end - start, 19)
-  prove pow10(19) == 10_000_000_000_000_000_000
-  if end < digits.size { pow10_grows(19, zeros + end) }
   fraction.scientific_shifts(least, dropped, power)
   fraction.scientific_shifts(most, dropped, power)
   fraction.scientifics_compare(least * pow10(dropped), number(digits), power)
   fraction.scientifics_compare(number(digits), most * pow10(dropped), power)
   fraction.scientific_is_quotient(least, -zeros - end)
-  fraction.scientific_is_quotient(most, -zeros - end)
 }
 
 proof fn quotients_enclose(
@@ -108,7 +92,6 @@ proof fn quotients_enclose(
   (divisor, parts) = (pow10(places), max(3 * places - 1, 0))
   magnitude.quotient_is_a_bound(least, larger, divisor, :down)
   magnitude.quotient_is_a_bound(most, smaller, divisor, :up)
-  mul_monotonic(parts, 3 * magnitude.largest_power_of_ten, divisor)
   fraction.is_above_share(smaller.value(), divisor, parts, most)
   mul_monotonic(least, most, divisor)
   fraction.quotients_compare(least, divisor, most, divisor)
@@ -121,7 +104,6 @@ proof fn complement_stands_for(x: Fraction) {
   claim (x.complement() == whole(1)) == (x == whole(0))
 
   fraction.complement_is_a_chance(x)
-  fraction.complement_of_ends()
 }
 
 proof fn negative_is_no_chance(n: Int, power: Int) {
@@ -129,9 +111,7 @@ proof fn negative_is_no_chance(n: Int, power: Int) {
   claim if n >= 0 { scientific(-n, power).is_chance() == (n == 0) }
   claim whole(0).is_chance()
 
-  fraction.sign_of_scientific(n, power)
   fraction.sign_of_scientific(-n, power)
-  fraction.quotients_compare(0, 1, 1, 1)
 }
 
 // Why an exponent can be cut back to the farthest one.
@@ -147,7 +127,6 @@ proof fn far_exponents_agree(n: Int, power: Int, true_power: Int) {
   fraction.sign_of_scientific(n, true_power)
   if true_power < power {
     fraction.scientific_shifts(n, power - true_power, true_power)
-    mul_monotonic(1, pow10(power - true_power), n)
     fraction.scientifics_compare(n, n * pow10(power - true_power), true_power)
   } else if 0 < power and n > 0 {
     fraction.scientific_is_quotient(n, power)

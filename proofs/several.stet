@@ -60,7 +60,6 @@ proof fn sure_counts_are_bounds(
 
   point.values_of_ends()
   if 0 <= count <= chances.size { sure_counts(needed, chances, count) }
-  unfold is_tally(p, needed, chances, count, direction)
 }
 
 proof fn sure_counts(needed: Int, chances: [Fraction], count: Int) {
@@ -70,7 +69,6 @@ proof fn sure_counts(needed: Int, chances: [Fraction], count: Int) {
   claim if needed <= 0 { chance_of_at_least(needed, chances, count) == whole(1) }
   claim if needed > count { chance_of_at_least(needed, chances, count) == whole(0) }
 
-  unfold chance_of_at_least(needed, chances, count)
   if count > 0 {
     sure_counts(needed - 1, chances, count - 1)
     sure_counts(needed, chances, count - 1)
@@ -87,12 +85,7 @@ proof fn last_event_blends(needed: Int, chances: [Fraction], count: Int) {
     chance_of_at_least(needed, chances, count - 1),
   )
 
-  unfold chance_of_at_least(needed, chances, count)
-  if needed <= 0 {
-    sure_counts(needed - 1, chances, count - 1)
-    sure_counts(needed, chances, count - 1)
-    fraction.blend_of_equals(chances[count - 1], whole(1))
-  }
+  if needed <= 0 { fraction.blend_of_equals(chances[count - 1], whole(1)) }
 }
 
 proof fn blend_counts_one_more(
@@ -111,11 +104,8 @@ proof fn blend_counts_one_more(
   claim is_tally(chance.blend(one_fewer, before, direction), needed, chances, at + 1, direction)
 
   (x, y) = (chance_of_at_least(needed - 1, chances, at), chance_of_at_least(needed, chances, at))
-  unfold is_tally(one_fewer, needed - 1, chances, at, direction)
-  unfold is_tally(before, needed, chances, at, direction)
   point.blend_is_a_bound(chance, one_fewer, before, x, y, direction)
   last_event_blends(needed, chances, at + 1)
-  unfold is_tally(chance.blend(one_fewer, before, direction), needed, chances, at + 1, direction)
 }
 
 proof fn needing_more_is_less_likely(needed: Int, chances: [Fraction], count: Int) {
@@ -125,17 +115,11 @@ proof fn needing_more_is_less_likely(needed: Int, chances: [Fraction], count: In
   claim chance_of_at_least(needed, chances, count)
     .is_at_most(chance_of_at_least(needed - 1, chances, count))
 
-  if count == 0 {
-    sure_counts(needed, chances, 0)
-    sure_counts(needed - 1, chances, 0)
-    fraction.quotients_compare(0, 1, 1, 1)
-    return
-  }
+  if count == 0 { return }
 
   needing_more_is_less_likely(needed, chances, count - 1)
   needing_more_is_less_likely(needed - 1, chances, count - 1)
   last_event_blends(needed, chances, count)
-  last_event_blends(needed - 1, chances, count)
   middle = chance_of_at_least(needed - 1, chances, count - 1)
   fraction.blends_keep_order(
     chances[count - 1],
@@ -161,18 +145,12 @@ proof fn likelier_events_raise_the_answer(
 
   claim chance_of_at_least(needed, less, count).is_at_most(chance_of_at_least(needed, more, count))
 
-  if count == 0 {
-    sure_counts(needed, less, 0)
-    sure_counts(needed, more, 0)
-    return
-  }
+  if count == 0 { return }
 
   last = count - 1
   likelier_events_raise_the_answer(needed - 1, less, more, last)
   likelier_events_raise_the_answer(needed, less, more, last)
   needing_more_is_less_likely(needed, more, last)
-  last_event_blends(needed, less, count)
-  last_event_blends(needed, more, count)
   (a, b) = (chance_of_at_least(needed - 1, less, last), chance_of_at_least(needed, less, last))
   (x, y) = (chance_of_at_least(needed - 1, more, last), chance_of_at_least(needed, more, last))
   fraction.blends_keep_order(less[last], a, b, x, y)
@@ -188,12 +166,7 @@ proof fn misses_give_the_complement(needed: Int, hits: [Fraction], misses: [Frac
   claim chance_of_at_least(count - needed + 1, misses, count)
     == chance_of_at_least(needed, hits, count).complement()
 
-  if count == 0 {
-    sure_counts(needed, hits, 0)
-    sure_counts(1 - needed, misses, 0)
-    fraction.complement_of_ends()
-    return
-  }
+  if count == 0 { return }
 
   last = count - 1
   misses_give_the_complement(needed - 1, hits, misses, last)
@@ -202,7 +175,6 @@ proof fn misses_give_the_complement(needed: Int, hits: [Fraction], misses: [Frac
   last_event_blends(count - needed + 1, misses, count)
   (x, y) = (chance_of_at_least(needed - 1, hits, last), chance_of_at_least(needed, hits, last))
   fraction.blend_of_complements(hits[last], x, y)
-  fraction.blend_swaps(hits[last], x.complement(), y.complement())
 }
 
 proof fn sure_answers_enclose(needed: Int, events: [Bounds]) {
@@ -210,7 +182,6 @@ proof fn sure_answers_enclose(needed: Int, events: [Bounds]) {
   claim if needed > events.size { encloses_at_least(impossible(), needed, events) }
 
   point.values_of_ends()
-  prove certain().encloses(whole(1)) and impossible().encloses(whole(0))
   prove every chances: List<Fraction> {
     if chances.size == events.size and needed == 0 {
       chance_of_at_least(needed, chances, events.size) == whole(1)
@@ -223,8 +194,6 @@ proof fn sure_answers_enclose(needed: Int, events: [Bounds]) {
     if chances.size == events.size and needed > events.size {
       chance_of_at_least(needed, chances, events.size) == whole(0)
     }
-  } by {
-    sure_counts(needed, chances, events.size)
   }
 }
 
@@ -270,13 +239,10 @@ proof fn tallies_bound_the_truth(
     event = counted_event(events[i], counts_misses)
     point.value_from_tail(event.lower)
     point.value_from_tail(event.upper)
-    unfold event.encloses(counted[i])
   }
 
   likelier_events_raise_the_answer(size, least, counted, events.size)
   likelier_events_raise_the_answer(size, counted, most, events.size)
-  unfold is_tally(lower, size, least, events.size, :down)
-  unfold is_tally(upper, size, most, events.size, :up)
 }
 
 proof fn tallies_are_in_order(
@@ -296,7 +262,6 @@ proof fn tallies_are_in_order(
   } by {
     event = counted_event(events[i], counts_misses)
     point.compares_by_value(event.upper, event.lower)
-    unfold event.encloses(least[i])
   }
 
   tallies_bound_the_truth(lower, upper, size, events, counts_misses, least)

@@ -28,9 +28,6 @@ proof fn power_is_strict(low: Int, high: Int, n: Int) {
   require 1 <= low < high, n > 0
 
   claim low.power(n) < high.power(n)
-
-  power_grows_with_base(low, high, n - 1)
-  mul_monotonic(low.power(n - 1), high.power(n - 1), high)
 }
 
 // If a^p <= b^q, then a^x <= b^y wherever x / y <= p / q.
@@ -40,10 +37,7 @@ proof fn logarithms_compare(a: Int, p: Int, b: Int, q: Int, x: Int, y: Int) {
   claim a.power(x) <= b.power(y)
 
   power_grows_with_base(a.power(p), b.power(q), x)
-  power_of_power(a, p, x)
   power_of_power(a, x, p)
-  power_of_power(b, q, x)
-  power_of_power(b, y, p)
   power_grows_with_exponent(b, q * x, y * p)
   if b.power(y) < a.power(x) { power_is_strict(b.power(y), a.power(x), p) }
 }
@@ -60,12 +54,6 @@ proof fn measures_logarithm(measure: PowerOfTen, bits: Int, places: Int) {
   magnitude.exponent_gives_size(above, pow10(power))
   magnitude.exponent_gives_size(below, pow10(power))
   powers_are_powers(power)
-  powers_are_powers(above.exponent)
-  powers_are_powers(below.exponent - 1)
-  powers_are_powers(bits)
-  powers_are_powers(bits + 1)
-  powers_are_powers(places)
-  powers_are_powers(places + 2)
   logarithms_compare(10, power, 2, above.exponent, places, bits + 1)
   logarithms_compare(2, below.exponent - 1, 10, power, bits, places + 2)
 }
@@ -101,8 +89,7 @@ proof fn size_of_scaled_tail(tail: Magnitude, places: Int) {
   (two, ten) = (pow2(bits), pow10(places - 18))
   logarithm_is_right(bits)
   prove pow10(places) == 1_000_000_000_000_000_000 * ten by { pow10_of_sum(18, places - 18) }
-  prove pow10(places - 16) == 100 * ten by { pow10_of_sum(2, places - 18) }
-  prove ten <= 2 * two and two <= 100 * ten
+  prove pow10(places - 16) == 100 * ten
   (n, d) = (f * pow10(places), (1 << 63) * two)
   prove truth == quotient(n, d) by {
     fraction.binary_is_quotient(f, -bits - 63)
@@ -115,12 +102,8 @@ proof fn size_of_scaled_tail(tail: Magnitude, places: Int) {
   mul_monotonic(f, 1 << 64, ten)
   fraction.quotients_compare(4, 3, n, d)
   fraction.quotients_compare(n, d, 3 * (1 << 63) - 3, 4)
-  prove 2 * f <= d by {
-    if bits > 1 { pow2_grows(2, bits) }
-  }
+  prove 2 * f <= d
 
-  mul_monotonic(2 * f, d, pow10(places - 1))
-  prove pow10(places) == 10 * pow10(places - 1)
   fraction.quotients_compare(n, d, 21 * pow10(places - 1), 4)
 }
 
@@ -153,10 +136,8 @@ proof fn scaled_tail_fits(tail: Magnitude, places: Int, power: Magnitude, direct
   if scaled.exponent > 63 {
     magnitude.exponent_gives_size(scaled, most)
     pow2_grows(63, scaled.exponent - 1)
-    pow2_is_shift(63)
   }
 
-  prove scaled.exponent <= 63
   magnitude.units_stay_between(scaled, most, direction)
   units = scaled.in_units_of(0, direction)
   fraction.scientific_is_quotient(units, -places)
@@ -169,10 +150,8 @@ proof fn digit_is_dropped(tail: Magnitude, units: Int, places: Int, direction: D
   fewer = if direction is :up { (units + 9) / 10 } else { units / 10 }
   claim are_units_of(tail, fewer, places - 1, direction)
 
-  prove places >= 2 and pow10(places - 1) == 10 * pow10(places - 2)
   fraction.scientific_shifts(fewer, 1, -places)
   fraction.scientifics_compare(units, 10 * fewer, -places)
-  fraction.scientifics_compare(10 * fewer, units, -places)
 }
 
 proof fn units_are_written(units: Int, places: Int) {
@@ -183,7 +162,6 @@ proof fn units_are_written(units: Int, places: Int) {
   claim is_trimmed(digits) and digits.size <= all.size <= min(places, 19)
   claim after_point(digits, places - all.size) == scientific(units, -places)
 
-  decimal_back(units)
   number_reads_back(units, 0)
   trimming_zeros(all, -places)
   first_digit_decides(all)
@@ -209,10 +187,8 @@ proof fn tail_gives_bound(chance: Probability, digits: [u8], zeros: Int, directi
 
   size_of_decimal(digits, zeros)
   fraction.sign_of_scientific(number(digits), -zeros - digits.size)
-  point.value_from_tail(chance)
   fraction.complement_is_a_chance(tail)
   fraction.complement_reverses_order(tail, chance.tail().value())
-  fraction.complement_reverses_order(chance.tail().value(), tail)
 }
 
 proof fn padding_adds_zeros(padded: [u8], digits: [u8], zeros: Int) {
@@ -229,8 +205,6 @@ proof fn cuts_between(before: [u8], mark: u8, after: [u8]) {
   require not before.has(mark)
 
   claim (before + [mark] + after).cut(mark) == (before, some(after))
-
-  prove (before + [mark] + after)[before.size] == mark
 }
 
 // Text that begins and ends with a digit has no spaces to trim, and no sign.
@@ -239,8 +213,6 @@ proof fn is_unsigned(text: [u8]) {
 
   claim text.trim() == text and (" " + text).trim() == text
   claim if digits_and_power(text) is some((n, power)) { signed_value(text) == scientific(n, power) }
-
-  unfold signed_value(text)
 }
 
 proof fn ends_are_spelled(chance: Probability, direction: Direction) {
@@ -251,7 +223,6 @@ proof fn ends_are_spelled(chance: Probability, direction: Direction) {
   digit_reads_back('0')
   digit_reads_back('1')
   point.value_from_tail(chance)
-  point.values_of_ends()
 }
 
 proof fn digit_reads_back(digit: u8) {
@@ -259,9 +230,8 @@ proof fn digit_reads_back(digit: u8) {
 
   claim written_value([digit]) == whole(digit - '0')
 
-  prove digits_and_power([digit]) == (digit - '0', 0) by { unfold digits_and_power([digit]) }
+  prove digits_and_power([digit]) == (digit - '0', 0)
 
-  is_unsigned([digit])
   fraction.scientific_is_quotient(digit - '0', 0)
 }
 
@@ -271,13 +241,8 @@ proof fn plain_text_reads_back(digits: [u8]) {
   text = "0." + digits
   claim written_value(text) == after_point(digits, 0)
 
-  prove not text.has('-') and not text.has('e') and not text.has('E')
-  cuts_between("0", '.', digits)
-  prove "0" + ['.'] + digits == text
   digits_join("0", digits)
-  prove digits_and_power(text) == (number(digits), -digits.size) by {
-    unfold digits_and_power(text)
-  }
+  prove digits_and_power(text) == (number(digits), -digits.size)
 
   is_unsigned(text)
 }
@@ -292,26 +257,13 @@ proof fn exponent_text_reads_back(leading: [u8], digits: [u8], zeros: Int) {
 
   exponent = decimal(zeros + 1)
   prove every byte in leading { byte == '.' or '0' <= byte <= '9' }
-  prove not text.has('E')
-  cuts_between(leading, 'e', "-" + exponent)
   prove leading + ['e'] + ("-" + exponent) == text
-  prove parsed_int("-" + exponent) == -zeros - 1 by {
-    decimal_back(zeros + 1)
-    prove ("-" + exponent)[1..] == exponent
-  }
+  prove parsed_int("-" + exponent) == -zeros - 1
 
-  prove digits_and_power(text) == (number(digits), -zeros - digits.size) by {
-    if digits.size > 1 {
-      cuts_between(digits[..1], '.', digits[1..])
-      prove digits[..1] + digits[1..] == digits
-    }
-
-    unfold digits_and_power(text)
-  }
+  prove digits_and_power(text) == (number(digits), -zeros - digits.size)
 
   is_unsigned(text)
   cuts_between(leading + "e", '-', exponent)
-  prove leading + "e" + ['-'] + exponent == text
   prove (leading + "e").trim() == leading + "e"
   cuts_between("1 ", '-', " " + text)
   prove "1 " + ['-'] + (" " + text) == "1 - " + text
