@@ -16,5 +16,5 @@
 ## Other rules
 - Bounds that only touch count as overlapping, so two equal chances aren't ranked.
 - In 0 years, "at least once" is impossible and "every time" is certain. At least 0 events is certain, and more than there are is impossible. A negative count is the caller's mistake, and panics.
-- `parse` ignores surrounding spaces, and accepts a sign and either `e` or `E`. A negative zero is 0, there and in `from_float`. `ratio` with a total of 0 fails as not a number.
+- `parse` ignores surrounding spaces, and accepts a sign and either `e` or `E`. A negative zero is 0, there and in `from_float`. `ratio` with a total of 0 fails as not a number, and otherwise a negative count or total is out of range.
 - Bounds are written with six significant digits of the smaller side unless more or fewer are asked for, up to 17. Within 0.001 of 0 or 1 they have an exponent.

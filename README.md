@@ -65,15 +65,30 @@ These are from bench/main.stet, on one core of a busy Xeon server, for both boun
 | At least 10 of a million, and 10,000 of 20,000 | 0.5 s and 4 s |
 
 ## What's proved
-- Taking the complement twice returns identical bits, and a probability and its complement add up to exactly 1.
-- What's stored is the smaller side.
-- One event is ranked below another only if its upper bound is less than the other's lower bound, and they're called overlapping only if neither is.
-- `ratio`, `both`, `either`, `at_least`, `at_least_using` and the two calls over years say "impossible" or "certain" exactly when their inputs make it so. No rounding turns a possible event into an impossible one.
+These hold for every input, down to the smallest probability. A true chance is any exact fraction.
+
+**The bounds enclose the true chance.**
+- `ratio` encloses its fraction, and `from_float` gives exactly the number that the float's bits stand for. `parse` encloses the decimal that's written, however long it is. `parse` and `from_float` accept exactly the numbers from 0 to 1, and `ratio` any count from 0 up to a positive total.
+- Whichever true chances the inputs enclose, `complement`, `both`, `either`, `at_least`, `at_least_using` and the two calls over years enclose the true answer. So a whole calculation does too. `spanning` gives the narrowest bounds that cover both estimates.
+- The floats from `to_floats`, and the numbers that the text from `to_decimals` spells, are from 0 to 1 and enclose the bounds.
+- A lower bound is never above its upper one.
+
+**A possible event is never reported as impossible, or an unsure one as certain.**
+- `parse`, `ratio`, `from_float`, `both`, `either`, `at_least`, `at_least_using` and the two calls over years say "impossible" or "certain" exactly when their inputs make it so.
+- A possible event's upper bound never comes out as 0, and an unsure one's lower bound never comes out as 1, as a float or as a decimal.
+
+**Ranking is true.** One event is ranked below another only if its upper bound is less than the other's lower bound, so its true chance is the smaller. They're called overlapping only if neither is.
+
+**A tiny risk keeps its digits.**
+- What's stored is the smaller side. Taking the complement twice returns identical bits, and a probability and its complement add up to exactly 1.
+- One `both` or `either` gets each bound, and its complement, right to one part in 2^59, which is 17 digits. That leaves out inputs within 2^-(2^60) of 0 or 1 that aren't exactly 0 or 1, since their products can underflow.
 - Adding a safeguard with `both` never raises the upper bound, and adding a way to fail with `either` never lowers it.
-- Combining and ranking never allocate, never panic and always end.
+
+**Nothing panics** unless it's given a negative count, or a number of digits outside 1 to 17. Making bounds, combining them, ranking them, `to_floats` and `to_decimals` always end. The compiler checks that `ratio`, `from_float`, `spanning`, `complement`, `to_floats`, combining and ranking never allocate.
+
+The proofs take the events to be independent. They rest on these definitions, which are worth reading: the arithmetic and the layout of a float in fraction.stet, `Probability.value` in point.stet, `chance_of_at_least` in several.stet, and `written_value` in reading.stet. The tests compare with exact fractions that share none of them.
 
 ## What's only tested
-- **That the bounds enclose the true chance,** and are tight. Each operation is compared with exact fractions on random inputs, with exponents down to about -1200, and on chosen cases beyond that.
-- Reading and writing decimals and floats, including that a possible event stays possible through them.
-
-`parse` and `ratio` also check on every call that their bounds are in order and no more than 1.
+- **How tight the other bounds are:** those of `ratio`, `parse`, `at_least` and the two calls over years, and of `both` and `either` near the smallest probability. They're compared with exact fractions on random inputs, with exponents down to about -1200, and on chosen cases beyond that. Combining is also compared on random inputs near the smallest probability.
+- That `to_floats` gives the nearest floats, and that `to_decimals` gives the digits that were asked for, right to about the last one.
+- That `"{a}"` puts the two decimals in brackets, with the lower one first.
