@@ -21,7 +21,7 @@ fn main() {
 demo/main.stet compares some spillway designs. Build and run it with `stet run demo/main.stet`.
 
 ## Calls
-An event's chance is a `Bounds`. **Events are always taken to be independent,** so `a.both(a)` means two separate events with the same chance. Model a common cause, such as a shared power supply, as an event of its own, and use it once.
+An event's chance is a `Bounds`. **Events are always taken to be independent,** so `a.both(a)` means two separate events with the same chance. Model a common cause, such as a shared power supply, as an event of its own, and use it once, as the demo does. Nothing can check this for you, and an event that's used twice gives tight bounds on the wrong number.
 
 | Call | What it gives |
 |-|-|

@@ -6,14 +6,15 @@ const years = 100
 
 data Design { name: Text, overtops: Bounds }
 
-// A gate opens if it isn't jammed, and the mains or the generator can drive it.
-fn gate_opens() -> Bounds {
-  has_power = parse("0.999").either(parse("0.98"))
-  parse("0.99999").both(has_power)
-}
-
+// Enough gates open if that many aren't jammed, and the mains or the generator can drive them.
 fn design(needed: probability.Count, gates: Size) -> Design {
-  spillway_works = at_least(needed, List.filled(gates, gate_opens()))
+  require needed > 0
+
+  // All the gates share the power, so it's used once. Making it part of each gate's chance would
+  // give every gate a supply of its own, and hide the risk of a blackout.
+  has_power = parse("0.999").either(parse("0.98"))
+  enough_are_free = at_least(needed, List.filled(gates, parse("0.99999")))
+  spillway_works = has_power.both(enough_are_free)
   in_one_year = ratio(1, 1000).both(spillway_works.complement())
   Design { name: "{needed} of {gates} gates", overtops: in_one_year.at_least_once_in(years) }
 }
@@ -33,9 +34,11 @@ fn main() {
   }
 
   Console.print(verdict(small, medium))
+
+  // With this many gates to spare, a blackout is all but the whole risk of either design.
   Console.print(verdict(medium, large))
 
   // The bounds also carry what isn't known about the inputs.
-  survey = Design { name: "the old spillway", overtops: parse("1e-11").spanning(parse("1e-8")) }
+  survey = Design { name: "the old spillway", overtops: parse("1e-7").spanning(parse("1e-4")) }
   Console.print(verdict(small, survey))
 }
