@@ -72,6 +72,7 @@ These hold for every input, down to the smallest probability. A true chance is a
 - Whichever true chances the inputs enclose, `complement`, `both`, `either`, `at_least`, `at_least_using` and the two calls over years enclose the true answer. So a whole calculation does too. `spanning` gives the narrowest bounds that cover both estimates.
 - The floats from `to_floats`, and the numbers that the text from `to_decimals` spells, are from 0 to 1 and enclose the bounds.
 - A lower bound is never above its upper one.
+- `at_least` answers every question of the sizes given above, and `at_least_using` any that it's lent `scratch_size` for.
 
 **A possible event is never reported as impossible, or an unsure one as certain.**
 - `parse`, `ratio`, `from_float`, `both`, `either`, `at_least`, `at_least_using` and the two calls over years say "impossible" or "certain" exactly when their inputs make it so.

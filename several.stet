@@ -26,6 +26,9 @@ pub fn at_least(needed: Count, events: [Bounds]) -> Bounds fails NeedsScratch {
   claim never panics
   claim terminates
   claim fails == (scratch_size(needed, events.size) > stack_scratch_size)
+
+  // These are the sizes that callers are promised, so they don't come from the code's own limits.
+  claim if events.size <= 2048 or needed <= 1024 or events.size - needed < 1024 { succeeds }
   claim if succeeds { knows_when_sure(result, needed, events) }
   claim if succeeds { encloses_at_least(result, needed, events) }
 
@@ -46,6 +49,7 @@ pub fn at_least_using(needed: Count, events: [Bounds], edit scratch: [Probabilit
   claim never panics
   claim terminates
   claim fails == (scratch.size < scratch_size(needed, events.size))
+  claim if scratch.size >= needed or scratch.size > events.size - needed { succeeds }
   claim if succeeds { knows_when_sure(result, needed, events) }
   claim if succeeds { encloses_at_least(result, needed, events) }
 

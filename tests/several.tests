@@ -71,6 +71,15 @@ test "the smallest risks are still possible together" {
   expect not at_least(needed, events.map(event => event.complement())).is_certain()
 }
 
+// All but one of the events that are needed are certain, so the only unsure one decides.
+test "the largest questions that fit on the stack are answered" {
+  (needed, count) = each((1024, 2048), (1025, 2048), (1024, 2100), (1077, 2100))
+  var events = List.filled(count, probability.impossible())
+  events[..needed].fill(probability.certain())
+  events[0] = ratio(1, 3)
+  expect at_least(needed, events) == ratio(1, 3)
+}
+
 test "a question that's too large for the stack says how much space it needs" {
   events = List.filled(2049, ratio(1, 2))
   expect at_least(1025, events) fails NeedsScratch { size: 1025 }
