@@ -1,6 +1,6 @@
 import random
 import ../exact { Exact }
-import ../probability { certain, impossible, parse, ratio }
+import ../probability { Probability, certain, impossible, parse, ratio }
 import ../samples
 
 // Reads what was written without the package's own reader.
@@ -37,6 +37,33 @@ test "the decimals enclose the bounds, and are right to about their last digit" 
     // Each digit after the first is worth over three bits.
     expect exact.of(bounds.lower).agrees_with(parse(lower).lower, bits: 3 * (digits - 1))
     expect exact.of(bounds.upper).agrees_with(parse(upper).upper, bits: 3 * (digits - 1))
+  }
+}
+
+// Expects the smaller side to have no more digits than were asked for, and to be off by less than
+// two in the last of those places. That's one for rounding, and one for the power of ten.
+fn expect_digits(text: Str, chance: Probability, digits: probability.Digits) {
+  (written, truth) = if chance.is_likely() {
+    (value_of(text).complement(), exact.of(chance).complement())
+  } else {
+    (value_of(text), exact.of(chance))
+  }
+
+  size = "{written.numerator}".size
+  expect size <= digits
+
+  last_place = exact.decimal("1", places: "{written.denominator}".size - 1 + digits - size)
+  margin = last_place.plus(last_place)
+  expect not truth.plus(margin).is_at_most(written) and not written.plus(margin).is_at_most(truth)
+}
+
+test "the decimals have the digits that were asked for, and no more" (seed: u64) {
+  var rng = random.new(seed)
+  bounds = samples.bounds(edit rng)
+  for digits in 1..=17 {
+    (lower, upper) = bounds.to_decimals(digits)
+    expect_digits(lower, bounds.lower, digits)
+    expect_digits(upper, bounds.upper, digits)
   }
 }
 
