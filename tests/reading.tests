@@ -2,6 +2,8 @@ import random { Rng }
 import ../exact
 import ../probability { Bounds, certain, impossible, parse, ratio }
 
+const digit_set = ascii_set("0123456789")
+
 test "each way to write a quarter is read exactly" {
   text = each(
     "0.25",
@@ -45,6 +47,39 @@ test "what isn't a decimal is refused" {
     "½",
   )
   expect parse(text) fails :not_a_number
+}
+
+// The claims of `parse` cut text where it does. This reads from left to right instead.
+fn is_spelled_well(text: Str) -> Bool {
+  var rest = text.trim()
+  if rest.strip_prefix("1")?.trim_start().strip_prefix("-") is some(risk) {
+    rest = risk.trim_start()
+  }
+
+  start = Int(rest.get(0) is some('+' | '-'))
+  point = rest.bytes.skip(start, digit_set)
+  has_point = rest.get(point) == '.'
+  end = if has_point { rest.bytes.skip(point + 1, digit_set) } else { point }
+  if end - start == Int(has_point) { return false }
+  if rest.get(end) is not some('e' | 'E') { return end == rest.size }
+
+  exponent = end + 1 + Int(rest.get(end + 1) is some('+' | '-'))
+  exponent < rest.size and rest.bytes.skip(exponent, digit_set) == rest.size
+}
+
+test "every short text is called a number exactly if it's spelled as one" {
+  alphabet = "01.eE+- "
+  size = each(0..=6)
+  for choice in 0..alphabet.size.pow(size) {
+    var text = ""
+    for at in 0..size {
+      text.push(alphabet[choice / alphabet.size.pow(at) % alphabet.size])
+    }
+
+    var is_number = true
+    _ = parse(text) catch e { is_number = e is not :not_a_number }
+    expect (text, is_number) == (text, is_spelled_well(text))
+  }
 }
 
 test "what isn't between 0 and 1 is refused" {
