@@ -2,8 +2,11 @@
 
 ## Open questions
 - **Does "repeated over many years" mean at least once, or every year?** Both are offered, under names that say which.
-- **What is a possible event's chance when it's too small even for the exponent?** Its lower bound is 0, and its upper bound is the smallest probability above 0. So the bounds still hold, and only an upper bound of 0 means "impossible".
+- **What is a possible event's chance when it's too small even for the exponent?** Its lower bound is 0, and its upper bound is at least the smallest probability above 0. So the bounds still hold, and only an upper bound of 0 means "impossible". Bounds can be very wide there: the smallest risk over a million years gets bounds that are a million times apart.
 - **How can "at least several" take any number of events without allocating?** Its working space grows with the question. So it uses the stack as far as that's safe, and past that the caller lends it space, which can be used again.
+- **Do designs that share a common cause have to be ranked?** Every event is taken to be independent, so the caller uses a shared one once in each design. If that leaves the designs' risks equal to 18 digits, they overlap, as two of the demo's do. Ranking only the parts that differ tells them apart. The alternative is to track which events are the same, which two words can't hold.
+- **Do decimals need all 17 digits at any exponent?** Past exponents of about -1000, reading and writing lose digits, though the bounds still hold. Keeping them would take wider arithmetic for powers of ten.
+- **Should `parse` read "1.0 - 1e-30"?** A complement has to start with a plain 1, so that's refused as not a number.
 
 ## Rules that must always hold
 1. The true chance is always between the bounds that I'm given, including when they're printed or turned into floats.

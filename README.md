@@ -18,7 +18,7 @@ fn main() {
 }
 ```
 
-demo/main.stet compares some spillway designs. Build and run it with `stet run demo/main.stet`.
+demo/main.stet compares some spillway designs whose gates share a power supply. Build and run it with `stet run demo/main.stet`.
 
 ## Calls
 An event's chance is a `Bounds`. **Events are always taken to be independent,** so `a.both(a)` means two separate events with the same chance. Model a common cause, such as a shared power supply, as an event of its own, and use it once, as the demo does. Nothing can check this for you, and an event that's used twice gives tight bounds on the wrong number.
@@ -50,9 +50,9 @@ An event's chance is a `Bounds`. **Events are always taken to be independent,** 
 | First | 0 to 62 | The exponent plus 2^61 |
 | Second | 0 to 63 | The fraction, whose top bit is set unless the number is 0 |
 
-The stored number is fraction × 2^(exponent - 64), and is at most a half. The smallest above 0 is about 3e-694127911065419642. A smaller risk gets 0 and that as its bounds, so it's still possible.
+The stored number is fraction × 2^(exponent - 64), and is at most a half. The smallest above 0 is about 3e-694127911065419642. A smaller risk gets a lower bound of 0 and an upper bound above 0, so it's still possible.
 
-One `both` or `either` keeps about 18 digits of the smaller side. Long calculations, high powers and decimal exponents in the thousands keep fewer, and the bounds widen to show it.
+One `both` or `either` keeps about 18 digits of the smaller side. Long calculations, high powers and decimal exponents in the thousands keep fewer, and the bounds widen to show it. Reading or writing a decimal loses about one more digit for each further digit in its exponent, so six are still right near 1e-1000000000000.
 
 ## Speed
 These are from bench/main.stet, on one core of a busy Xeon server, for both bounds together.
@@ -68,7 +68,7 @@ These are from bench/main.stet, on one core of a busy Xeon server, for both boun
 These hold for every input, down to the smallest probability. A true chance is any exact fraction.
 
 **The bounds enclose the true chance.**
-- `ratio` encloses its fraction, and `from_float` gives exactly the number that the float's bits stand for. `parse` encloses the decimal that's written, however long it is. `parse` and `from_float` accept exactly the numbers from 0 to 1, and `ratio` any count from 0 up to a positive total.
+- `ratio` encloses its fraction, and `from_float` gives exactly the number that the float's bits stand for. `parse` encloses the decimal that's written, however long it is. `parse` and `from_float` accept a number exactly if it's from 0 to 1, and `ratio` accepts any count from 0 up to a positive total.
 - Whichever true chances the inputs enclose, `complement`, `both`, `either`, `at_least`, `at_least_using` and the two calls over years enclose the true answer. So a whole calculation does too. `spanning` gives the narrowest bounds that cover both estimates.
 - The floats from `to_floats`, and the numbers that the text from `to_decimals` spells, are from 0 to 1 and enclose the bounds.
 - A lower bound is never above its upper one.
@@ -87,9 +87,10 @@ These hold for every input, down to the smallest probability. A true chance is a
 
 **Nothing panics** unless it's given a negative count, or a number of digits outside 1 to 17. Making bounds, combining them, ranking them, `to_floats` and `to_decimals` always end. The compiler checks that `ratio`, `from_float`, `spanning`, `complement`, `to_floats`, combining and ranking never allocate.
 
-The proofs take the events to be independent. They rest on these definitions, which are worth reading: the arithmetic and the layout of a float in fraction.stet, `Probability.value` in point.stet, `chance_of_at_least` in several.stet, and `written_value` in reading.stet. The tests compare with exact fractions that share none of them.
+The proofs take the events to be independent. They rest on these definitions, which are worth reading: the arithmetic and the layout of a float in fraction.stet, `Probability.value` in point.stet, `Bounds.encloses` in probability.stet, `chance_of_at_least` in several.stet, and `written_value` in reading.stet. The tests compare with exact fractions that share none of them.
 
 ## What's only tested
-- **How tight the other bounds are:** those of `ratio`, `parse`, `at_least` and the two calls over years, and of `both` and `either` near the smallest probability. They're compared with exact fractions on random inputs, with exponents down to about -1200, and on chosen cases beyond that. Combining is also compared on random inputs near the smallest probability.
-- That `to_floats` gives the nearest floats, and that `to_decimals` gives the digits that were asked for, right to about the last one.
+- **How tight the other bounds are:** those of `ratio`, `parse`, `at_least` and the two calls over years, and of `both` and `either` near the smallest probability. They're compared with exact fractions on random inputs, with binary exponents down to about -1200, and on chosen cases beyond that. Combining is also compared on random inputs near the smallest probability.
+- Which spellings `parse` takes for a number. Its claims cut up the text in the same way that it does.
+- That `to_floats` gives the nearest floats, and that `to_decimals` gives the digits that were asked for, right to about the last one. That's for binary exponents down to about -1200. With decimal exponents in the thousands, the last digits are only a bound.
 - That `"{a}"` puts the two decimals in brackets, with the lower one first.
