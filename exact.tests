@@ -54,6 +54,10 @@ pub fn Exact.either(self, other: Exact) -> Exact {
   @complement().times(other.complement()).complement()
 }
 
+pub fn Exact.blend(self, if_so: Exact, if_not: Exact) -> Exact {
+  @times(if_so).plus(@complement().times(if_not))
+}
+
 pub fn Exact.power(self, n: Size) -> Exact {
   Exact { numerator: @numerator.pow(n), denominator: @denominator.pow(n) }
 }
@@ -63,6 +67,17 @@ pub fn Exact.is_at_most(self, other: Exact) -> Bool {
 }
 
 pub fn Exact.equals(self, other: Exact) -> Bool { @is_at_most(other) and other.is_at_most(self) }
+
+// Returns the least and the greatest of some numbers.
+pub fn extremes(numbers: [Exact]) -> (Exact, Exact) {
+  var least = numbers[0], most = numbers[0]
+  for number in numbers {
+    if number.is_at_most(least) { least = number }
+    if most.is_at_most(number) { most = number }
+  }
+
+  (least, most)
+}
 
 pub fn Exact.is_within(self, bounds: Bounds) -> Bool {
   of(bounds.lower).is_at_most(self) and @is_at_most(of(bounds.upper))

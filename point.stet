@@ -109,6 +109,8 @@ internal inline fn Probability.blend(
     result.rounds_to_one(direction) == if_not.rounds_to_one(direction)
   } else if if_so.rounds_to_one(direction) {
     result.rounds_to_one(direction) == @rounds_to_one(direction)
+  } else {
+    result.rounds_to_one(direction) == @complement().rounds_to_one(direction)
   }
 
   claim never panics

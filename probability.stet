@@ -11,13 +11,14 @@ part several
 part floats
 part reading
 part writing
+part proofs/blending
 part proofs/several
 part proofs/digits
 part proofs/reading
 part proofs/writing
 
 import ./fraction { Fraction, quotient, scientific, whole }
-import ./magnitude { Magnitude }
+import ./magnitude { Direction, Magnitude }
 import ./point
 
 pub type Probability = point.Probability
@@ -207,6 +208,49 @@ pub fn Bounds.either(self, other: Bounds) -> Bounds {
   proof point.complement_reverses_order(neither.lower, @upper)
   proof point.complement_reverses_order(neither.lower, other.upper)
   neither.complement()
+}
+
+// The chance of something that has the chance `if_so` when this event happens, and `if_not` when it
+// doesn't.
+fn Bounds.blend(self, if_so: Bounds, if_not: Bounds) -> Bounds {
+  claim every p: Fraction {
+    every x: Fraction {
+      every y: Fraction {
+        if @encloses(p) and if_so.encloses(x) and if_not.encloses(y) {
+          result.encloses(p.blend(x, y))
+        }
+      }
+    }
+  } by {
+    blend_encloses(self, if_so, if_not, p, x, y)
+  }
+
+  claim result.is_impossible()
+    == ((@is_impossible() or if_so.is_impossible()) and (@is_certain() or if_not.is_impossible()))
+  claim result.is_certain()
+    == ((@is_impossible() or if_so.is_certain()) and (@is_certain() or if_not.is_certain()))
+  claim never panics
+
+  if @is_certain() or if_so == if_not { return if_so }
+  if @is_impossible() { return if_not }
+
+  proof blends_are_in_order(self, if_so, if_not)
+  Bounds {
+    lower: @blend_toward(if_so.lower, if_not.lower, :down),
+    upper: @blend_toward(if_so.upper, if_not.upper, :up),
+  }
+}
+
+// The event has one true chance, which weighs both cases. So a bound takes one end of its range:
+// the one that gives more weight to the case that's further in this direction.
+inline fn Bounds.blend_toward(
+  self,
+  if_so: Probability,
+  if_not: Probability,
+  direction: Direction,
+) -> Probability {
+  weight = if if_so.is_below(if_not) == (direction is :down) { @upper } else { @lower }
+  weight.blend(if_so, if_not, direction)
 }
 
 // The chance that the event happens in every one of this many independent years, or other trials.

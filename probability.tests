@@ -169,3 +169,19 @@ test "powers of a half are exact down to the smallest probability" {
   expect ratio(1, 2).every_time_in(1 << 61) == Bounds.exactly(smallest)
   expect ratio(1, 2).every_time_in((1 << 61) + 1) == impossible().spanning(Bounds.exactly(smallest))
 }
+
+test "a blend's bounds are the least and greatest that its inputs allow" (seed: u64) {
+  var rng = random.new(seed)
+  for _ in 0..10 {
+    event = samples.bounds(edit rng)
+    (if_so, if_not) = (samples.bounds(edit rng), samples.bounds(edit rng))
+    var corners = List<exact.Exact>()
+    for p in [event.lower, event.upper] {
+      corners.push(exact.of(p).blend(exact.of(if_so.lower), exact.of(if_not.lower)))
+      corners.push(exact.of(p).blend(exact.of(if_so.upper), exact.of(if_not.upper)))
+    }
+
+    (least, most) = exact.extremes(corners)
+    exact.expect_tight(event.blend(if_so, if_not), least, most, bits: 59)
+  }
+}

@@ -403,6 +403,30 @@ pub proof fn blend_grows(p: Fraction, q: Fraction, x: Fraction, y: Fraction) {
   is_a_quotient(y)
 }
 
+// More weight on the smaller number gives a smaller blend.
+pub proof fn blend_shrinks(p: Fraction, q: Fraction, x: Fraction, y: Fraction) {
+  require p.is_at_most(q), x.is_at_most(y)
+
+  claim q.blend(x, y).is_at_most(p.blend(x, y))
+
+  complement_reverses_order(p, q)
+  blend_grows(q.complement(), p.complement(), y, x)
+  blend_swaps(p, x, y)
+  blend_swaps(q, x, y)
+}
+
+pub proof fn blend_by_ends(x: Fraction, y: Fraction) {
+  claim whole(1).blend(x, y) == x and whole(0).blend(x, y) == y
+
+  (a, e, b, f) = (x.numerator, x.denominator, y.numerator, y.denominator)
+  is_a_quotient(x)
+  is_a_quotient(y)
+  quotients_blend(1, 1, a, e, b, f)
+  quotients_blend(0, 1, a, e, b, f)
+  quotients_are_equal(a * f, e * f, a, e)
+  quotients_are_equal(b * e, e * f, b, f)
+}
+
 pub proof fn multiplies_out(x: Fraction, n: Int, d: Int) {
   require d > 0
 
