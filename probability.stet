@@ -11,6 +11,7 @@ part several
 part floats
 part reading
 part writing
+part system
 part proofs/blending
 part proofs/several
 part proofs/digits
