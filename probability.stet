@@ -12,6 +12,7 @@ part floats
 part reading
 part writing
 part system
+part asking
 part proofs/blending
 part proofs/several
 part proofs/digits
