@@ -1,0 +1,216 @@
+// Compares random systems with a plain version, which adds up every outcome of all the events.
+import big { Nat }
+import random { Rng }
+import ../exact { Exact }
+import ../probability { Bounds, System, Workspace, ratio }
+import ../samples
+
+// A system is a list of these. A member is a position in the list, which is also its name.
+type Item =
+  | event(Bounds)
+  | all(List<Int>)
+  | any(List<Int>)
+  | several(Int, List<Int>)
+  | opposite(Int)
+
+fn Item.members(self) -> List<Int> {
+  match self {
+    :event(_) => []
+    :all(members) | :any(members) | :several(_, members) => members
+    :opposite(member) => [member]
+  }
+}
+
+fn names(ids: [Int]) -> List<Text> { ids.map(id => "{id}") }
+
+fn describe(items: [Item]) -> System {
+  var system = System()
+  for id, item in items {
+    match item {
+      :event(chance) => system.add_event("{id}", chance)
+      :all(members) => system.add_all("{id}", names(members))
+      :any(members) => system.add_any("{id}", names(members))
+      :several(needed, members) => system.add_at_least("{id}", needed, names(members))
+      :opposite(member) => system.add_complement("{id}", "{member}")
+    }
+  }
+
+  system
+}
+
+// Members are often ones that nothing has used yet, or nearly every event would be shared.
+fn random_items(edit rng: Rng, max_events: Int, max_ranges: Int) -> List<Item> {
+  var items = List<Item>(), unused = List<Int>(), events = 0, ranges = 0
+  reuse = [0.1, 0.3, 0.7][rng.below(3)]
+  for _ in 0..2 * max_events + 2 {
+    var members = List<Int>()
+    if items.is_empty() or (events < max_events and rng.chance(0.5)) {
+      chance = if ranges < max_ranges { samples.bounds(edit rng) } else { exactly(edit rng) }
+      events += 1
+      ranges += Int(chance.lower != chance.upper)
+      items.push(:event(chance))
+    } else {
+      for _ in 0..[0, 1, 1, 2, 2, 2, 3, 3, 4, 6][rng.below(10)] {
+        is_reused = unused.is_empty() or rng.chance(reuse)
+        members.push(if is_reused { rng.below(items.size) } else { unused.remove(0) })
+      }
+
+      items.push(match rng.below(4) {
+        0 => :all(members)
+        1 => :any(members)
+        _ if members.size == 1 => :opposite(members[0])
+        else => :several(rng.between(0, members.size + 1), members)
+      })
+    }
+
+    unused.push(items.size - 1)
+  }
+
+  items
+}
+
+fn exactly(edit rng: Rng) -> Bounds { Bounds.exactly(samples.point(edit rng)) }
+
+// Says whether each item happens. The outcome has a bit for each event, from the lowest up.
+fn what_happens(items: [Item], outcome: Int) -> List<Bool> {
+  var happens = List<Bool>(), bits = outcome
+  for item in items {
+    happens.push(match item {
+      :event(_) => (bits & 1) == 1
+      :all(members) => members.all(id => happens[id])
+      :any(members) => members.any(id => happens[id])
+      :several(needed, members) => members.count(id => happens[id]) >= needed
+      :opposite(member) => not happens[member]
+    })
+
+    if item is :event(_) { bits >>= 1 }
+  }
+
+  happens
+}
+
+// Returns each item's true chance, given each event's.
+fn true_chances(items: [Item], chances: [Exact]) -> List<Exact> {
+  var weights: List<Nat> = [Nat.from_u64(1)], denominator = Nat.from_u64(1)
+  for chance in chances {
+    misses = chance.complement().numerator
+    weights = weights.map(w => w.mul(misses)) + weights.map(w => w.mul(chance.numerator))
+    denominator = denominator.mul(chance.denominator)
+  }
+
+  var totals = List.filled(items.size, Nat.zero())
+  for outcome, weight in weights {
+    for id, happens in what_happens(items, outcome) {
+      if happens { totals[id] = totals[id].add(weight) }
+    }
+  }
+
+  totals.map(numerator => Exact { numerator, denominator })
+}
+
+// An answer is linear in each event's chance, so it's least and greatest at ends of their ranges.
+fn corners(items: [Item]) -> List<List<Exact>> {
+  var found: List<List<Exact>> = [[]]
+  for item in items {
+    :event(chance) = item else continue
+    var ends: List<Exact> = [exact.of(chance.lower)]
+    if chance.upper != chance.lower { ends.push(exact.of(chance.upper)) }
+    found = found.flat_map(corner => ends.map(end => corner + [end]))
+  }
+
+  found
+}
+
+// Counts the routes from one item to each, through an even and an odd number of complements.
+fn routes_from(items: [Item], asked: Int) -> List<(Int, Int)> {
+  var routes = List.filled(items.size, (0, 0))
+  routes[asked] = (1, 0)
+  for id, item in reverse items {
+    (even, odd) = if item is :opposite(_) { (routes[id].1, routes[id].0) } else { routes[id] }
+    for member in item.members() {
+      routes[member] = (routes[member].0 + even, routes[member].1 + odd)
+    }
+  }
+
+  routes
+}
+
+fn difference(larger: Exact, smaller: Exact) -> Exact {
+  larger.complement().plus(smaller).complement()
+}
+
+// Adds up the ranges of the events that are reached through both kinds of route.
+fn allowed_widening(items: [Item], asked: Int) -> Exact {
+  var total = exact.ratio(0, 1)
+  for id, (even, odd) in routes_from(items, asked) {
+    if even > 0 and odd > 0 and items[id] is :event(chance) and chance.lower != chance.upper {
+      total = total.plus(difference(exact.of(chance.upper), exact.of(chance.lower)))
+    }
+  }
+
+  total
+}
+
+// Expects a bound to be within `widening` of the truth, apart from rounding.
+fn expect_near(bound: Exact, truth: Exact, widening: Exact) {
+  smaller_side = exact.extremes([truth, truth.complement()]).0
+  margin = widening.plus(smaller_side.times(exact.binary(1, -54)))
+  expect bound.is_at_most(truth.plus(margin)) and truth.is_at_most(bound.plus(margin))
+}
+
+test "every answer is the least and greatest chance that the events allow" (seed: u64) {
+  set_time_limit(120s)
+
+  // One workspace serves for every question, so each finds what the last one left in it.
+  var rng = random.new(seed), workspace = Workspace(200)
+  for max_events in [2, 4, 7] {
+    items = random_items(edit rng, max_events, max_ranges: 3)
+    system = describe(items)
+    truths = corners(items).map(chances => true_chances(items, chances))
+    for id in reverse 0..items.size {
+      answer = system.chance_of("{id}", edit workspace)
+      (least, most) = exact.extremes(truths.map(chances => chances[id]))
+      expect least.is_within(answer) and most.is_within(answer)
+      expect answer.is_impossible() == most.equals(exact.ratio(0, 1))
+      expect answer.is_certain() == least.equals(exact.ratio(1, 1))
+
+      widening = allowed_widening(items, id)
+      expect_near(exact.of(answer.lower), least, widening)
+      expect_near(exact.of(answer.upper), most, widening)
+    }
+  }
+}
+
+// Counts the events that are reached by more than one route. A shared part whose events are each
+// used once in it, and nowhere else, counts as one.
+fn plain_shared_count(items: [Item], asked: Int) -> Int {
+  total = routes_from(items, asked).map(((even, odd)) => even + odd)
+  var counted_as = Map<Int, Int>()
+  for id in 0..items.size {
+    if total[id] < 2 { continue }
+
+    inner = routes_from(items, id).map(((even, odd)) => even + odd)
+    events = List.filled_by(items.size, i => i).filter(i => inner[i] > 0 and items[i] is :event(_))
+    if events.all(event => inner[event] == 1 and total[event] == total[id]) {
+      for event in events { counted_as[event] = id }
+    }
+  }
+
+  Set.of(counted_as.values()).size
+}
+
+// With 21 more shared events, a question is refused, and the failure says how many it found.
+test "no more events are counted as shared than the routes call for" (seed: u64) {
+  var rng = random.new(seed), items = random_items(edit rng, max_events: 12, max_ranges: 12)
+  (asked, extra) = (items.size - 1, List.filled_by(21, i => items.size + i))
+  items.grow_by(21, :event(ratio(1, 3)))
+  items.push(:all(extra + extra + [asked]))
+
+  system = describe(items)
+  var workspace = system.workspace(), found = 0
+  _ = system.chance_of("{items.size - 1}", edit workspace) catch :too_many_shared(count) {
+    found = count
+  }
+
+  expect 21 <= found <= 21 + plain_shared_count(items, asked)
+}
