@@ -1,7 +1,4 @@
-// The chance of an event or a part of a system.
-//
-// Once it's decided whether each shared event happens, the members of every part are independent.
-// So the answer is worked out for each combination of them, and those answers are blended.
+// Asking a system for the chance of an event or a part, and finding what that question shares.
 part of probability
 
 // Each shared event doubles the time that a question takes.
@@ -21,8 +18,8 @@ pub Unanswered is Shown {
 }
 
 // The space that a question borrows. One can serve for any number of questions and systems.
-pub type Workspace { roles: List<Role>, chances: List<Bounds>, reached: List<Bounds> }
-  claim @chances.size == @roles.size and @reached.size == @roles.size
+pub type Workspace { roles: List<Role>, plan: Plan }
+  claim @plan.size() == @roles.size
 
 // What a node is to the question that's being asked.
 type Role =
@@ -34,11 +31,7 @@ type Role =
 pub fn Workspace.new(size: Size) -> Workspace {
   claim result.size() == size
 
-  Workspace {
-    roles: List.filled(size, :unreached),
-    chances: List.filled(size, impossible()),
-    reached: List.filled(size, impossible()),
-  }
+  Workspace { roles: List.filled(size, :unreached), plan: Plan(size) }
 }
 
 pub fn Workspace.size(self) -> Size { @roles.size }
@@ -63,39 +56,8 @@ pub fn System.chance_of(self, name: Str, edit workspace: Workspace) -> Bounds fa
   shared_count = @find_roles(edit workspace.roles[..asked + 1])
   if shared_count > max_shared { fail :too_many_shared(shared_count) }
 
-  // Each bit of a combination says whether one shared node happens. An earlier node has a higher
-  // bit, since a later one's chance may depend on it.
-  var answer = impossible(), if_not = [impossible(); max_shared]
-  var shared_chances = [impossible(); max_shared]
-  for combination in 0..1 << shared_count {
-    var bit = shared_count
-    for id in 0..=asked {
-      if workspace.roles[id] is :unreached { continue }
-      workspace.chances[id] = @work_out(@nodes[id], workspace.chances, edit workspace.reached)
-      if workspace.roles[id] is :shared and bit > 0 {
-        bit -= 1
-        shared_chances[bit] = workspace.chances[id]
-        workspace.chances[id] = if ((combination >> bit) & 1) == 1 {
-          certain()
-        } else {
-          impossible()
-        }
-      }
-    }
-
-    // An answer waits in `if_not` for the one that differs from it by just that bit.
-    answer = workspace.chances[asked]
-    for low_bit in 0..shared_count {
-      if ((combination >> low_bit) & 1) == 0 {
-        if_not[low_bit] = answer
-        break
-      }
-
-      answer = shared_chances[low_bit].blend(answer, if_not[low_bit])
-    }
-  }
-
-  answer
+  workspace.plan.prepare(self, workspace.roles[..asked + 1], shared_count)
+  workspace.plan.run(asked, shared_count)
 }
 
 fn System.workspace_size(self, asked: Size) -> Size {
@@ -142,33 +104,4 @@ fn System.members_of(self, id: Size) -> [Size] {
   claim every member in result { member < id }
 
   @members[@nodes[id].first..@nodes[id].end]
-}
-
-fn System.work_out(self, node: Node, chances: [Bounds], edit reached: [Bounds]) -> Bounds {
-  members = @members[node.first..node.end]
-  match node.rule {
-    :event(chance) => chance
-    :complement => chances[members[0]].complement()
-    :at_least(needed) => {
-      if needed == 0 { return certain() }
-      if needed > members.size { return impossible() }
-
-      reached[..needed].fill(impossible())
-      for at, member in members {
-        count_member(edit reached[..needed], chances[member], at, spare: members.size - needed)
-      }
-
-      reached[needed - 1]
-    }
-  }
-}
-
-// Counts one more member of a part that needs `reached.size` of them, and has `spare` more than
-// that. As in `tally`, reached[j] is the chance that more than j of those so far have happened.
-fn count_member(edit reached: [Bounds], chance: Bounds, at: Size, spare: Size) {
-  // A lower count can't catch up with the members that are left, and a higher one is still 0.
-  for j in reverse max(at - spare, 0)..min(at + 1, reached.size) {
-    one_fewer = if j == 0 { certain() } else { reached[j - 1] }
-    reached[j] = chance.blend(one_fewer, reached[j])
-  }
 }

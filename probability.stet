@@ -13,6 +13,7 @@ part reading
 part writing
 part system
 part asking
+part plan
 part proofs/blending
 part proofs/several
 part proofs/digits
