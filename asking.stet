@@ -45,6 +45,18 @@ pub fn System.workspace(self) -> Workspace {
 
 // The chance of an event or a part, in which an event is the same one however often it's used.
 pub fn System.chance_of(self, name: Str, edit workspace: Workspace) -> Bounds fails Unanswered {
+  // A question is only refused for the reason that's given, and the space that it asks for is
+  // enough.
+  spec id = @ids.get(name)
+  claim match id {
+    none => fails :undeclared
+    some(known) if (old workspace).size() < @workspace_size(known) => {
+      fails :needs_workspace(needed) and needed == @workspace_size(known)
+    }
+    else => succeeds or (fails :too_many_shared(count) and count > 20)
+  }
+
+  claim workspace.size() == (old workspace).size()
   claim never allocates
   claim never panics
   claim terminates
@@ -73,7 +85,7 @@ fn System.workspace_size(self, asked: Size) -> Size {
 fn System.find_roles(self, edit roles: [Role]) -> Size {
   proved require 0 < roles.size <= @nodes.size
 
-  claim result <= roles.size
+  claim result == roles.count(role => role is :shared)
 
   roles.fill(:unreached)
   roles[roles.size - 1] = :used_once

@@ -26,6 +26,7 @@ type Step {
   lowest_bit: Int,  // Its chance stays the same while only lower bits change.
   chance: Bounds,
 }
+  claim 1 <= @needed <= @end - @first and @counted <= @end - @first
 
 // Each list is as long as the workspace's size, and a question uses the start of it.
 type Plan {
@@ -37,6 +38,17 @@ type Plan {
   tallies: List<Bounds>,  // From a step's `first`, the tally of its other members.
   reached: List<Bounds>,  // The tally that's being finished.
 }
+  claim @steps.size == @links.size and @uncounted.size == @links.size
+  claim @tallies.size == @links.size and @reached.size == @links.size
+  claim @step_count <= @links.size
+  claim every link in @links { link.source.fits(@links.size) }
+  claim every link in @shared { link.source.fits(@links.size) }
+  claim every step in @steps { step.end <= @links.size }
+  claim every id in @uncounted { id < @links.size }
+
+spec fn Source.fits(self, size: Int) -> Bool {
+  if self is :step(index) { index < size } else { true }
+}
 
 fn Link.fixed(chance: Bounds) -> Link { Link { source: :nothing, if_so: chance, if_not: chance } }
 
@@ -47,7 +59,9 @@ fn Link.complement(self) -> Link {
 }
 
 fn Plan.new(size: Size) -> Plan {
-  step = Step { first: 0, end: 0, needed: 0, counted: 0, lowest_bit: 0, chance: impossible() }
+  claim result.size() == size
+
+  step = Step { first: 0, end: 1, needed: 1, counted: 0, lowest_bit: 0, chance: impossible() }
   Plan {
     links: List.filled(size, Link.to(:nothing)),
     shared: [Link.to(:nothing); max_shared],
@@ -63,9 +77,19 @@ fn Plan.size(self) -> Size { @links.size }
 
 // Gives a link to each node that the question reaches.
 fn Plan.prepare(edit self, system: System, roles: [Role], shared_count: Size) {
+  proved require 0 < roles.size <= system.nodes.size
+  proved require system.workspace_size(roles.size - 1) <= @size()
+  proved require shared_count == roles.count(role => role is :shared), shared_count <= max_shared
+
+  claim @size() == (old self).size()
+  claim never panics
+
   @step_count = 0
   var bit = shared_count
   for id, role in roles {
+    invariant bit == roles[id..].count(later => later is :shared)
+    invariant @step_count <= id
+
     if role is :unreached { continue }
 
     @links[id] = match system.nodes[id].rule {
@@ -84,6 +108,13 @@ fn Plan.prepare(edit self, system: System, roles: [Role], shared_count: Size) {
 
 // Returns the link for at least `needed` of these members, and adds a step if it takes one.
 fn Plan.link_part(edit self, needed: Count, members: [Size], first: Size) -> Link {
+  proved require first + members.size <= @size(), @step_count < @size()
+  proved require every member in members { member < @size() }
+
+  claim @size() == (old self).size() and @step_count <= old @step_count + 1
+  claim result.source.fits(@size())
+  claim never panics
+
   if needed == 0 { return Link.fixed(certain()) }
   if needed > members.size { return Link.fixed(impossible()) }
 
@@ -123,6 +154,8 @@ fn Plan.link_part(edit self, needed: Count, members: [Size], first: Size) -> Lin
 }
 
 fn Plan.lowest_bit_of(self, source: Source) -> Int {
+  proved require source.fits(@size())
+
   match source {
     :nothing => max_shared
     :shared(bit) => bit
@@ -135,6 +168,11 @@ type Case = combination(Int) | supposing(Bool)
 
 // Blends the answers that all the combinations give.
 fn Plan.run(edit self, asked: Size, shared_count: Size) -> Bounds {
+  proved require asked < @size(), shared_count <= max_shared
+
+  claim @size() == (old self).size()
+  claim never panics
+
   var answer = impossible(), if_not = [impossible(); max_shared]
   for combination in 0..1 << shared_count {
     case = Case.combination(combination)
@@ -161,6 +199,11 @@ fn Plan.run(edit self, asked: Size, shared_count: Size) -> Bounds {
 
 // Counts the members that a step has left, and returns its chance.
 fn Plan.finish(edit self, step: Step, case: Case) -> Bounds {
+  proved require step.end <= @size()
+
+  claim @size() == (old self).size()
+  claim never panics
+
   size = step.end - step.first
   spare = size - step.needed
   for j in max(step.counted - spare - 1, 0)..step.needed { @reached[j] = @tallies[step.first + j] }
@@ -177,6 +220,8 @@ fn Plan.finish(edit self, step: Step, case: Case) -> Bounds {
 }
 
 fn Plan.chance_of(self, link: Link, case: Case) -> Bounds {
+  proved require link.source.fits(@size())
+
   happens = match (case, link.source) {
     (_, :nothing) => true
     (:supposing(happens), _) => happens

@@ -14,6 +14,9 @@ type Rule = event(Bounds) | at_least(Count) | complement
 pub type System { ids: Map<Text, Size>, nodes: List<Node>, members: List<Size> }
   claim every _, id in @ids { id < @nodes.size }
   claim are_in_order(@nodes, @members)
+  claim every pub method {
+    if fails { identical(self, old self) }
+  }
 
 // Each part's members were declared before it, so nothing depends on itself.
 spec fn are_in_order(nodes: [Node], members: [Size]) -> Bool {
@@ -67,7 +70,6 @@ pub fn System.add_complement(edit self, name: Str, member: Str) fails Misnamed {
 // Gives an event a new chance, wherever it's used.
 pub fn System.set_chance(edit self, name: Str, chance: Bounds) fails Misnamed {
   claim succeeds == ((old @ids).get(name) is some(id) and (old @nodes)[id].rule is :event(_))
-  claim if fails { identical(self, old self) }
   claim if succeeds { @nodes[@ids[name]].rule == :event(chance) }
   claim identical(@ids, old @ids) and @members == old @members
   claim every id, node in old @nodes { @ids.get(name) == id or @nodes[id] == node }
