@@ -1,22 +1,33 @@
 // Compares designs for a dam's spillway, by the chance that a flood finds too few gates open in 100
-// years. The figures are made up, and every failure is taken to be independent of the others.
-import probability { Bounds, at_least, parse, ratio }
+// years. The figures are made up. All the gates share one power supply.
+import probability { Bounds, System, parse, ratio }
 
 const years = 100
 
 data Design { name: Text, overtops: Bounds }
 
-// Enough gates open if that many aren't jammed, and the mains or the generator can drive them.
-fn design(needed: probability.Count, gates: Size) -> Design {
-  require needed > 0
+// A gate opens if it isn't jammed, and the mains or the generator can drive it.
+fn design(needed: probability.Count, gate_count: Size) -> Design {
+  var dam = System()
+  dam.add_event("the mains work", parse("0.999"))
+  dam.add_event("the generator works", parse("0.98"))
+  dam.add_any("there's power", ["the mains work", "the generator works"])
 
-  // All the gates share the power, so it's used once. Making it part of each gate's chance would
-  // give every gate a supply of its own, and hide the risk of a blackout.
-  has_power = parse("0.999").either(parse("0.98"))
-  enough_are_free = at_least(needed, List.filled(gates, parse("0.99999")))
-  spillway_works = has_power.both(enough_are_free)
-  in_one_year = ratio(1, 1000).both(spillway_works.complement())
-  Design { name: "{needed} of {gates} gates", overtops: in_one_year.at_least_once_in(years) }
+  var gates = List<Text>()
+  for gate in 1..=gate_count {
+    dam.add_event("gate {gate} is free", parse("0.99999"))
+    dam.add_all("gate {gate} opens", ["gate {gate} is free", "there's power"])
+    gates.push("gate {gate} opens")
+  }
+
+  dam.add_at_least("enough open", needed, gates)
+  dam.add_complement("too few open", "enough open")
+  dam.add_event("a flood comes", ratio(1, 1000))
+  dam.add_all("it's overtopped", ["a flood comes", "too few open"])
+
+  var workspace = dam.workspace()
+  in_one_year = dam.chance_of("it's overtopped", edit workspace)
+  Design { name: "{needed} of {gate_count} gates", overtops: in_one_year.at_least_once_in(years) }
 }
 
 fn verdict(a: Design, b: Design) -> Text {

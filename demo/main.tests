@@ -27,7 +27,7 @@ fn plain_spillway_fails(needed: Int, gates: Int) -> Exact {
 
 test "a design's bounds enclose the true chance that it's overtopped" {
   gates = each(0..=7)
-  needed = each(1..=gates + 1)
+  needed = each(0..=gates + 1)
   in_one_year = exact.ratio(1, 1000).times(plain_spillway_fails(needed, gates))
   truth = in_one_year.complement().power(100).complement()
   exact.expect_tight(design(needed, gates).overtops, truth, truth, bits: 54)
