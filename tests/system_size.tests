@@ -54,8 +54,11 @@ test "too many shared events are refused, but only if the question reaches them"
   dam.add_all("all", supplies)
   dam.add_any("any or all", ["any", "all"])
   dam.add_all("first twice", ["supply 0", "supply 0"])
-  expect ask(dam, "any or all") fails :too_many_shared(count)
-  expect ask(dam, "first twice") == ratio(1, 3)
+
+  // What one question shared doesn't count against the next.
+  var workspace = dam.workspace()
+  expect dam.chance_of("any or all", edit workspace) fails :too_many_shared(count)
+  expect dam.chance_of("first twice", edit workspace) == ratio(1, 3)
 
   truth = exact.ratio(1, 3).power(count)
   exact.expect_tight(ask(dam, "all"), truth, truth, bits: 50)
