@@ -18,10 +18,10 @@ fn main() {
 }
 ```
 
-demo/main.stet compares some spillway designs whose gates share a power supply. Build and run it with `stet run demo/main.stet`.
+demo/main.stet describes some spillways gate by gate, as a [system](#systems) whose gates share a power supply, and compares them. Build and run it with `stet run demo/main.stet`.
 
 ## Calls
-An event's chance is a `Bounds`. **Events are always taken to be independent,** so `a.both(a)` means two separate events with the same chance. Model a common cause, such as a shared power supply, as an event of its own, and use it once, as the demo does. Nothing can check this for you, and an event that's used twice gives tight bounds on the wrong number.
+An event's chance is a `Bounds`. **These calls take their inputs to be independent,** so `a.both(a)` means two separate events with the same chance. An event that's used twice gives tight bounds on the wrong number. If there's a common cause, such as a shared power supply, describe a [system](#systems).
 
 | Call | What it gives |
 |-|-|
@@ -37,9 +37,59 @@ An event's chance is a `Bounds`. **Events are always taken to be independent,** 
 | `a.is_impossible()`, `a.is_certain()` | Whether the upper bound is 0, or the lower bound is 1 |
 | `"{a}"`, `a.to_decimals(digits)`, `a.to_floats()` | The bounds, rounded outward |
 
-`parse`, `ratio` and `from_float` fail with `Invalid` unless they're given a number from 0 to 1. Only reading and writing text allocates.
+`parse`, `ratio` and `from_float` fail with `Invalid` unless they're given a number from 0 to 1. Of these calls, only reading and writing text allocates.
 
 `at_least` works on the stack. That's enough for any question about 2,048 events, and for any number of events if at most 1,024 are needed, or fewer than 1,024 can be spared. Past that it fails with `NeedsScratch`. Make a `List.filled(scratch_size(needed, events.size), Probability.zero())` once, and lend it to `at_least_using(needed, events, edit scratch)`.
+
+## Systems
+In a `System`, events and parts have names, and a name is the same event or part wherever it's used. So a dam can be described gate by gate.
+
+```stet
+import dams/probability { System, parse }
+
+fn main() {
+  var dam = System()
+  dam.add_event("power out", parse("1e-4"))
+  dam.add_event("A jams", parse("1e-2"))
+  dam.add_event("B jams", parse("1e-3"))
+  dam.add_any("A fails", ["A jams", "power out"])
+  dam.add_any("B fails", ["B jams", "power out"])
+  dam.add_all("both fail", ["A fails", "B fails"])
+
+  var workspace = dam.workspace()
+  Console.print("{dam.chance_of("both fail", edit workspace)}")  // [1.09998e-4, 1.1e-4]
+
+  dam.set_chance("power out", parse("1e-5").spanning(parse("1e-3")))
+  Console.print("{dam.chance_of("both fail", edit workspace)}")  // [1.99998e-5, 0.00101]
+}
+```
+
+| Call | What it does |
+|-|-|
+| `add_event(name, chance)` | Declares an event, which is independent of every other |
+| `add_all(name, members)`, `add_any(name, members)`, `add_at_least(name, needed, members)` | Declares a part made of earlier events and parts. A member that's listed twice counts twice |
+| `add_complement(name, member)` | Declares a part that happens if its member doesn't |
+| `set_chance(name, chance)` | Gives an event a new chance |
+| `workspace()` | Makes the space to ask about anything that's been declared so far |
+| `chance_of(name, edit workspace)` | Gives the `Bounds` of an event or a part, without allocating |
+
+A change fails with `Misnamed` and leaves the system as it was, if a name is `:already_declared` or `:undeclared`, or if what's given a new chance is `:not_an_event`. A question fails with `Unanswered`, which is `:undeclared`, `:too_many_shared(count)` or `:needs_workspace(size)`. `Workspace(size)` makes one of that size, at about 230 bytes for each name or each use, whichever there are more of. One workspace can serve for any number of questions and systems.
+
+An answer is ordinary bounds, so the other calls take it as independent. That's right for years that are each a fresh trial, but combine two parts of a system by declaring a third.
+
+**Ranges.** An event that's given a range has one true chance, the same everywhere. With up to 10,000 events and uses, each bound is the least or greatest answer that the events allow, to 12 digits of its smaller side. Bounds near the smallest probability may be wider. An event that's reached through both an odd and an even number of complements may widen each bound by up to the width of its own range.
+
+**The limit is 20 shared events.** An event is shared if the part that's asked about reaches it by more than one route. A shared part whose events are each used once in it, and nowhere else, counts as one. Whatever the question doesn't reach doesn't count. With up to 20, a question is always answered. With more it may be refused, before any chance is worked out.
+
+Each shared event doubles the time. What's doubled is the work on the places where shared events meet, since other events and chains of parts are worked out once. So it's slow to have both many shared events and thousands of gates that use them: at least 3 of 2,500 gates on 20 supplies has taken 4 minutes. Needing half of that many gates would take hours. These are from bench/systems.stet.
+
+| Question | Shared | Time |
+|-|-|-|
+| All of 3 gates, whose power has 1,000 cables, and a million | 1 | 0.1 ms and 0.1 s |
+| At least 3 of 16 gates, on a ring of supplies | 16 | 0.1 s |
+| At least 3 of 20 gates, with or without a chain of a million parts above them | 20 | 1 to 2 s |
+| At least 3 of 1,000 gates | 20 | 8 to 13 s |
+| At least 500 of 1,000 gates | 10 | 5 s |
 
 ## The two words
 `a.lower` and `a.upper` are each a `Probability`, which is an exact number in 16 bytes. It has `complement`, `is_below` and `==`, and `Bounds.exactly(p)` makes it an event. `words` and `Probability.from_words` give its bits and take them back.
@@ -69,7 +119,7 @@ These hold for every input, down to the smallest probability. A true chance is a
 
 **The bounds enclose the true chance.**
 - `ratio` encloses its fraction, and `from_float` gives exactly the number that the float's bits stand for. `parse` encloses the decimal that's written, however long it is. `parse` and `from_float` accept a number exactly if it's from 0 to 1, and `ratio` accepts any count from 0 up to a positive total.
-- Whichever true chances the inputs enclose, `complement`, `both`, `either`, `at_least`, `at_least_using` and the two calls over years enclose the true answer. So a whole calculation does too. `spanning` gives the narrowest bounds that cover both estimates.
+- Whichever true chances the inputs enclose, `complement`, `both`, `either`, `at_least`, `at_least_using` and the two calls over years enclose the true answer. So a whole calculation with those calls does too. `spanning` gives the narrowest bounds that cover both estimates.
 - The floats from `to_floats`, and the numbers that the text from `to_decimals` spells, are from 0 to 1 and enclose the bounds.
 - A lower bound is never above its upper one.
 - `at_least` answers every question of the sizes given above, and `at_least_using` any that it's lent `scratch_size` for.
@@ -85,11 +135,17 @@ These hold for every input, down to the smallest probability. A true chance is a
 - One `both` or `either` gets each bound, and its complement, right to one part in 2^59, which is 17 digits. That leaves out inputs within 2^-(2^60) of 0 or 1 that aren't exactly 0 or 1, since their products can underflow.
 - Adding a safeguard with `both` never raises the upper bound, and adding a way to fail with `either` never lowers it.
 
+**A system keeps its description, and asking never allocates.** The chances that it gives are only tested.
+- A declaration is refused exactly if its name is taken or a member isn't declared, and a new chance exactly if the name isn't an event's. A refused change leaves the system as it was, and any other leaves the other names as they were.
+- `chance_of` always ends, and the compiler checks that it never allocates. It's only refused for an undeclared name, for too little space, or when it has counted more than 20 shared events. The size that it asks for is enough, and so is the space from `workspace()`.
+
 **Nothing panics** unless it's given a negative count, or a number of digits outside 1 to 17. Making bounds, combining them, ranking them, `to_floats` and `to_decimals` always end. The compiler checks that `ratio`, `from_float`, `spanning`, `complement`, `to_floats`, combining and ranking never allocate.
 
 The proofs take the events to be independent. They rest on these definitions, which are worth reading: the arithmetic and the layout of a float in fraction.stet, `Probability.value` in point.stet, `Bounds.encloses` in probability.stet, `chance_of_at_least` in several.stet, and `written_value` in reading.stet. The tests compare with exact fractions that share none of them.
 
 ## What's only tested
+- **A system's answers:** that they enclose the true chance, say impossible or certain exactly when it's so, and keep their digits. The one step that they're rounded in, `Bounds.blend`, is proved to enclose and to know when it's sure, but how the steps are put together isn't. Random systems of up to 7 events are compared with an exact sum over every outcome, at each end of their ranges, and larger ones with known answers.
+- That no more events are counted as shared than the rule above says.
 - **How tight the other bounds are:** those of `ratio`, `parse`, `at_least` and the two calls over years, and of `both` and `either` near the smallest probability. They're compared with exact fractions on random inputs, with binary exponents down to about -1200, and on chosen cases beyond that. Combining is also compared on random inputs near the smallest probability.
 - Which spellings `parse` takes for a number. Its claims cut up the text in the same way that it does.
 - That `to_floats` gives the nearest floats, and that `to_decimals` gives the digits that were asked for, right to about the last one. That's for binary exponents down to about -1200. With decimal exponents in the thousands, the last digits are only a bound.

@@ -55,6 +55,6 @@ fn main() {
   }
 
   time_once("That under a chain of a million parts", deep, last)
-  time_once("3 of 1,000 gates on 10 supplies", ring(10, 1000, needed: 3))
   time_once("3 of 1,000 gates on 20 supplies", ring(20, 1000, needed: 3))
+  time_once("500 of 1,000 gates on 10 supplies", ring(10, 1000, needed: 500))
 }
