@@ -136,7 +136,7 @@ These hold for every input, down to the smallest probability. A true chance is a
 - Adding a safeguard with `both` never raises the upper bound, and adding a way to fail with `either` never lowers it.
 
 **A system keeps its description, and asking never allocates.** The chances that it gives are only tested.
-- A declaration is refused exactly if its name is taken or a member isn't declared, and a new chance exactly if the name isn't an event's. A refused change leaves the system as it was, and any other leaves the other names as they were.
+- A declaration is refused exactly if its name is taken or a member isn't declared, and a new chance exactly if the name isn't an event's. A refused change leaves the system as it was, and any other leaves the other names as they were. The five `add_` calls each pass their arguments on to one function that this is proved of, and that they pass the right ones is only tested.
 - `chance_of` always ends, and the compiler checks that it never allocates. It's only refused for an undeclared name, for too little space, or when it has counted more than 20 shared events. The size that it asks for is enough, and so is the space from `workspace()`.
 
 **Nothing panics** unless it's given a negative count, or a number of digits outside 1 to 17. Making bounds, combining them, ranking them, `to_floats` and `to_decimals` always end. The compiler checks that `ratio`, `from_float`, `spanning`, `complement`, `to_floats`, combining and ranking never allocate.

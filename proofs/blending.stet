@@ -19,7 +19,6 @@ proof fn blend_toward_is_a_bound(
 
   (a, b) = (if_so.value(), if_not.value())
   (least, most) = (event.lower.value(), event.upper.value())
-  unfold event.encloses(p)
   point.compares_by_value(if_so, if_not)
   if direction is :up {
     fraction.blends_keep_order(p, x, y, a, b)
@@ -55,8 +54,6 @@ proof fn blend_encloses(
   claim if event.is_certain() or if_so == if_not { if_so.encloses(truth) }
   claim if event.is_impossible() { if_not.encloses(truth) }
 
-  unfold if_so.encloses(x)
-  unfold if_not.encloses(y)
   blend_toward_is_a_bound(event, if_so.lower, if_not.lower, p, x, y, :down)
   blend_toward_is_a_bound(event, if_so.upper, if_not.upper, p, x, y, :up)
   fraction.blend_by_ends(x, y)
@@ -66,7 +63,6 @@ proof fn blend_encloses(
     fraction.blends_keep_order(p, x, y, most, most)
     fraction.blend_of_equals(p, least)
     fraction.blend_of_equals(p, most)
-    unfold if_so.encloses(truth)
   }
 }
 
@@ -79,7 +75,6 @@ proof fn blends_are_in_order(event: Bounds, if_so: Bounds, if_not: Bounds) {
   point.compares_by_value(event.upper, event.lower)
   point.compares_by_value(if_so.upper, if_so.lower)
   point.compares_by_value(if_not.upper, if_not.lower)
-  unfold event.encloses(p)
   blend_toward_is_a_bound(event, if_so.lower, if_not.lower, p, x, y, :down)
   blend_toward_is_a_bound(event, if_so.upper, if_not.upper, p, x, y, :up)
   point.compares_by_value(upper, lower)
