@@ -1,7 +1,7 @@
 # Notes
 
 ## Open questions
-- **Does what a question doesn't reach count towards its space?** It never counts as shared, and no chance is worked out for it. But the space that a question needs covers whatever was declared before the name that's asked about, since finding what's reached takes space too. Later declarations never add to it.
+- **Which design is the safest when the best ones overlap or tie?** None is. The ticket doesn't say, and naming one would rank it against a design that it overlaps, which rule 4 forbids. So the caller is told that they overlap, even if they're exactly equal, as two that can't fail are. If a report should list the designs that might be the safest, that would be another call.
 
 ## Rules that must always hold
 1. The true chance is always between the bounds that I'm given, including when they're printed or turned into floats.
@@ -13,10 +13,13 @@
 7. An event is one event however often my system uses it, and the true chance is between the bounds.
 8. What can happen in my system is never called impossible, and a tiny risk keeps its digits.
 9. Asking for a chance never allocates.
+10. The same design is picked whether I give the chances of failing, or their complements as the chances of holding.
+11. Picking never allocates.
 
 ## Other rules
 - Bounds that only touch count as overlapping, so two equal chances aren't ranked.
 - Designs whose bounds overlap aren't ranked, even if a cause that they share is what makes them overlap.
+- A design is the safest only if it's ranked as safer than every other in the list. The others may overlap each other.
 - In 0 years, "at least once" is impossible and "every time" is certain. At least 0 events is certain, and more than there are is impossible. A negative count is the caller's mistake, and panics. A system's parts have the same edges.
 - Bounds can be very wide near the smallest probability: the smallest risk over a million years gets bounds that are a million times apart.
 - `parse` ignores surrounding spaces, and accepts a sign and either `e` or `E`. A complement has to start with a plain 1, so "1.0 - 1e-30" isn't a number. A negative zero is 0, there and in `from_float`. `ratio` with a total of 0 fails as not a number, and otherwise a negative count or total is out of range, even if both are.
@@ -24,3 +27,4 @@
 - A system's events and parts share one set of names. Any text is a name, and names are compared byte for byte. A part can't list itself, since it isn't declared yet.
 - A declaration with a name that's taken fails for that, even if it also lists an undeclared member. Otherwise the first such member is reported.
 - A question is checked for an undeclared name, then for too little space, and then for too many shared events.
+- The space that a question needs may cover whatever was declared before the name that's asked about, reached or not. Later declarations never add to it.
