@@ -8,6 +8,7 @@ pub module
 must not panic
 
 part several
+part picking
 part floats
 part reading
 part writing
