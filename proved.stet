@@ -1,7 +1,7 @@
 // This file is only here for its proofs. It has no "pub module" line, so users can't import it.
 import ./fraction { Fraction, quotient, whole }
 import ./point
-import ./probability { Bounds, Probability, written_value }
+import ./probability { Bounds, Outcome, Probability, is_safest, safest, written_value }
 
 // Taking the complement twice returns identical bits.
 pub proof fn complement_undoes_itself(chance: Probability, event: Bounds) {
@@ -58,6 +58,60 @@ pub proof fn ranking_is_true(a: Bounds, b: Bounds, x: Fraction, y: Fraction) {
   claim if a.rank(b) is :more_likely { y.is_below(x) }
 
   ranks_only_without_overlap(a, b)
+}
+
+// Whatever the true chances are within their bounds, the design that's picked is truly safer than
+// any other.
+pub proof fn the_safest_is_truly_safest(
+  chances: [Bounds],
+  of: Outcome,
+  other: Size,
+  x: Fraction,
+  y: Fraction,
+) {
+  require other < chances.size, chances[other].encloses(y)
+
+  claim if safest(chances, of) returns picked {
+    if picked != other and chances[picked].encloses(x) {
+      if of is :failing { x.is_below(y) } else { y.is_below(x) }
+    }
+  }
+
+  prove every chance in chances {
+    if chance.encloses(x) {
+      (if chance.upper.is_below(chances[other].lower) { x.is_below(y) })
+        and (if chances[other].upper.is_below(chance.lower) { y.is_below(x) })
+    }
+  } by {
+    ranking_is_true(chance, chances[other], x, y)
+  }
+}
+
+// Chances of failing and their complements, as chances of holding, get the same answer or the same
+// refusal.
+pub proof fn picks_the_same_either_way(risks: [Bounds], holds: [Bounds]) {
+  require holds == risks.map(risk => risk.complement())
+
+  claim if safest(risks, :failing) returns picked {
+    safest(holds, :holding) returns same and same == picked
+  }
+
+  claim if safest(holds, :holding) returns picked {
+    safest(risks, :failing) returns same and same == picked
+  }
+
+  claim (safest(risks, :failing) fails :no_designs) == (safest(holds, :holding) fails :no_designs)
+
+  prove every position in 0..risks.size {
+    is_safest(risks, position, :failing) == is_safest(holds, position, :holding)
+  } by {
+    prove every at in 0..risks.size {
+      risks[position].upper.is_below(risks[at].lower)
+        == holds[at].upper.is_below(holds[position].lower)
+    } by {
+      point.complement_reverses_order(risks[position].upper, risks[at].lower)
+    }
+  }
 }
 
 // A lower bound is never above its upper one, so no claim about what bounds enclose is empty.
