@@ -34,12 +34,35 @@ An event's chance is a `Bounds`. **These calls take their inputs to be independe
 | `at_least(needed, events)` | The chance that at least that many of the events happen |
 | `a.at_least_once_in(years)`, `a.every_time_in(years)` | The chance over that many years, or other trials |
 | `a.rank(b)` | `:less_likely`, `:more_likely` or `:overlapping` |
+| `safest(chances, of: :failing)`, `safest(chances, of: :holding)` | The position of the [safest design](#the-safest-design) in a list |
 | `a.is_impossible()`, `a.is_certain()` | Whether the upper bound is 0, or the lower bound is 1 |
 | `"{a}"`, `a.to_decimals(digits)`, `a.to_floats()` | The bounds, rounded outward |
 
 `parse`, `ratio` and `from_float` fail with `Invalid` unless they're given a number from 0 to 1. Of these calls, only reading and writing text allocates.
 
 `at_least` works on the stack. That's enough for any question about 2,048 events, and for any number of events if at most 1,024 are needed, or fewer than 1,024 can be spared. Past that it fails with `NeedsScratch`. Make a `List.filled(scratch_size(needed, events.size), Probability.zero())` once, and lend it to `at_least_using(needed, events, edit scratch)`.
+
+## The safest design
+`safest` takes a chance for each design, and gives the position of the one that's least likely to fail. With `of: :holding` it takes the chances of holding, and gives the most likely.
+
+```stet
+import dams/probability { parse, safest }
+
+fn main() {
+  names = ["two gates", "four gates", "three gates"]
+  risks = [parse("1e-4"), parse("1e-6"), parse("1e-5")]
+  Console.print(names[safest(risks, of: :failing)])  // four gates
+
+  holds = risks.map(risk => risk.complement())
+  Console.print(names[safest(holds, of: :holding)])  // four gates
+
+  unsure = [parse("1e-6"), parse("1e-7").spanning(parse("1e-5"))]
+  verdict = "design {safest(unsure, of: :failing)}" catch e { "{e}" }
+  Console.print(verdict)  // no design is the safest, since the bounds of the best ones overlap
+}
+```
+
+**A design is only the safest if `rank` puts it ahead of every other.** So `safest` fails with `NoSafest`, which is `:overlapping` if the best designs' bounds overlap or are equal, and `:no_designs` for an empty list. Designs that are worse than the safest may overlap each other.
 
 ## Systems
 In a `System`, events and parts have names, and a name is the same event or part wherever it's used. So a dam can be described gate by gate.
@@ -114,6 +137,8 @@ These are from bench/main.stet, on one core of a busy Xeon server, for both boun
 | At least 3 of 5, and 50 of 100 | 0.4 µs and 0.1 ms |
 | At least 10 of a million, and 10,000 of 20,000 | 0.5 s and 4 s |
 
+Picking the safest of a million designs takes about 10 ms, in test/million_designs.stet.
+
 ## What's proved
 These hold for every input, down to the smallest probability. A true chance is any exact fraction.
 
@@ -130,6 +155,10 @@ These hold for every input, down to the smallest probability. A true chance is a
 
 **Ranking is true.** One event is ranked below another only if its upper bound is less than the other's lower bound, so its true chance is the smaller. They're called overlapping only if neither is.
 
+**The design that's picked is truly the safest.**
+- `safest` picks a design exactly when its bounds are wholly on the safe side of every other's. So it's safer than each of them, whichever true chances they enclose. It says `:no_designs` exactly if the list is empty.
+- Chances of failing, and their complements as chances of holding, get the same design or the same refusal.
+
 **A tiny risk keeps its digits.**
 - What's stored is the smaller side. Taking the complement twice returns identical bits, and a probability and its complement add up to exactly 1.
 - One `both` or `either` gets each bound, and its complement, right to one part in 2^59, which is 17 digits. That leaves out inputs within 2^-(2^60) of 0 or 1 that aren't exactly 0 or 1, since their products can underflow.
@@ -139,7 +168,7 @@ These hold for every input, down to the smallest probability. A true chance is a
 - A declaration is refused exactly if its name is taken or a member isn't declared, and a new chance exactly if the name isn't an event's. A refused change leaves the system as it was, and any other leaves the other names as they were. The five `add_` calls each pass their arguments on to one function that this is proved of, and that they pass the right ones is only tested.
 - `chance_of` always ends, and the compiler checks that it never allocates. It's only refused for an undeclared name, for too little space, or when it has counted more than 20 shared events. The size that it asks for is enough, and so is the space from `workspace()`.
 
-**Nothing panics** unless it's given a negative count, or a number of digits outside 1 to 17. Making bounds, combining them, ranking them, `to_floats` and `to_decimals` always end. The compiler checks that `ratio`, `from_float`, `spanning`, `complement`, `to_floats`, combining and ranking never allocate.
+**Nothing panics** unless it's given a negative count, or a number of digits outside 1 to 17. Making bounds, combining them, ranking them, picking the safest, `to_floats` and `to_decimals` always end. The compiler checks that `ratio`, `from_float`, `spanning`, `complement`, `to_floats`, combining, ranking and picking never allocate.
 
 The proofs take the events to be independent. They rest on these definitions, which are worth reading: the arithmetic and the layout of a float in fraction.stet, `Probability.value` in point.stet, `Bounds.encloses` in probability.stet, `chance_of_at_least` in several.stet, and `written_value` in reading.stet. The tests compare with exact fractions that share none of them.
 
