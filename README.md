@@ -140,7 +140,9 @@ These are from bench/main.stet, on one core of a busy Xeon server, for both boun
 Picking the safest of a million designs takes about 10 ms, in test/million_designs.stet.
 
 ## What's proved
-These hold for every input, down to the smallest probability. A true chance is any exact fraction.
+These hold for every input, down to the smallest probability, unless a rule says otherwise. A true chance is any exact fraction. Two gaps run through them:
+- The calls that combine events are only proved right for independent events, and nothing checks that yours are.
+- The chances that a system gives are only tested. So whatever you combine, rank or pick from them is only as sure as they are.
 
 **The bounds enclose the true chance.**
 - `ratio` encloses its fraction, and `from_float` gives exactly the number that the float's bits stand for. `parse` encloses the decimal that's written, however long it is. `parse` and `from_float` accept a number exactly if it's from 0 to 1, and `ratio` accepts any count from 0 up to a positive total.
@@ -153,28 +155,31 @@ These hold for every input, down to the smallest probability. A true chance is a
 - `parse`, `ratio`, `from_float`, `both`, `either`, `at_least`, `at_least_using` and the two calls over years say "impossible" or "certain" exactly when their inputs make it so.
 - A possible event's upper bound never comes out as 0, and an unsure one's lower bound never comes out as 1, as a float or as a decimal.
 
-**Ranking is true.** One event is ranked below another only if its upper bound is less than the other's lower bound, so its true chance is the smaller. They're called overlapping only if neither is.
+**Ranking is true.** An event is ranked as less likely exactly when its upper bound is below the other's lower bound, so its true chance is the smaller. If neither is below the other in that way, they're called overlapping.
 
 **The design that's picked is truly the safest.**
 - `safest` picks a design exactly when its bounds are wholly on the safe side of every other's. So it's safer than each of them, whichever true chances they enclose. It says `:no_designs` exactly if the list is empty.
 - Chances of failing, and their complements as chances of holding, get the same design or the same refusal.
 
-**A tiny risk keeps its digits.**
+**A tiny risk keeps its digits.** This is proved for storing it, for its complement, and for one `both` or `either`. For `parse`, `ratio`, `at_least`, the calls over years and printing, it's only tested.
 - What's stored is the smaller side. Taking the complement twice returns identical bits, and a probability and its complement add up to exactly 1.
-- One `both` or `either` gets each bound, and its complement, right to one part in 2^59, which is 17 digits. That leaves out inputs within 2^-(2^60) of 0 or 1 that aren't exactly 0 or 1, since their products can underflow.
+- One `both` or `either` rounds each bound, and its complement, by at most one part in 2^59, which keeps 17 digits. That leaves out inputs within 2^-(2^60) of 0 or 1 that aren't exactly 0 or 1, since their products can underflow.
 - Adding a safeguard with `both` never raises the upper bound, and adding a way to fail with `either` never lowers it.
 
-**A system keeps its description, and asking never allocates.** The chances that it gives are only tested.
-- A declaration is refused exactly if its name is taken or a member isn't declared, and a new chance exactly if the name isn't an event's. A refused change leaves the system as it was, and any other leaves the other names as they were. The five `add_` calls each pass their arguments on to one function that this is proved of, and that they pass the right ones is only tested.
-- `chance_of` always ends, and the compiler checks that it never allocates. It's only refused for an undeclared name, for too little space, or when it has counted more than 20 shared events. The size that it asks for is enough, and so is the space from `workspace()`.
+**A system keeps its description, and asking never allocates.**
+- A declaration is refused exactly if its name is taken or a member isn't declared. This is proved of the function behind the five `add_` calls. That each of them hands it the right name, members and rule is only tested.
+- `set_chance` is refused exactly if the name isn't an event's.
+- A refused change leaves the system as it was. One that's accepted leaves every other event and part as it was declared.
+- `chance_of` always ends, though it may take hours, and the compiler checks that it never allocates.
+- A question is only refused for an undeclared name, too little space or too many shared events. The space that a refusal asks for is enough, and so is the space from `workspace()`. That a question with up to 20 shared events is always answered is only tested.
 
-**Nothing panics** unless it's given a negative count, or a number of digits outside 1 to 17. Making bounds, combining them, ranking them, picking the safest, `to_floats` and `to_decimals` always end. The compiler checks that `ratio`, `from_float`, `spanning`, `complement`, `to_floats`, combining, ranking and picking never allocate.
+**Nothing panics** unless it's given a negative count or size, or a number of digits outside 1 to 17, or memory runs out. Making bounds, combining them, ranking them, picking the safest, `to_floats` and `to_decimals` always end. The compiler checks that `ratio`, `from_float`, `spanning`, `complement`, `to_floats`, combining, ranking and picking never allocate.
 
-The proofs take the events to be independent. They rest on these definitions, which are worth reading: the arithmetic and the layout of a float in fraction.stet, `Probability.value` in point.stet, `Bounds.encloses` in probability.stet, `chance_of_at_least` in several.stet, and `written_value` in reading.stet. The tests compare with exact fractions that share none of them.
+The proofs rest on these definitions, which are worth reading: the arithmetic and the layout of a float in fraction.stet, `Probability.value` in point.stet, `Bounds.encloses` in probability.stet, `chance_of_at_least` in several.stet, and `written_value` in reading.stet. The tests compare with exact fractions that share none of them.
 
 ## What's only tested
 - **A system's answers:** that they enclose the true chance, say impossible or certain exactly when it's so, and keep their digits. The one step that they're rounded in, `Bounds.blend`, is proved to enclose and to know when it's sure, but how the steps are put together isn't. Random systems of up to 7 events are compared with an exact sum over every outcome, at each end of their ranges, and larger ones with known answers.
-- That no more events are counted as shared than the rule above says.
+- That shared events are counted as [Systems](#systems) says, so that a question within the limit isn't refused.
 - **How tight the other bounds are:** those of `ratio`, `parse`, `at_least` and the two calls over years, and of `both` and `either` near the smallest probability. They're compared with exact fractions on random inputs, with binary exponents down to about -1200, and on chosen cases beyond that. Combining is also compared on random inputs near the smallest probability.
 - Which spellings `parse` takes for a number. Its claims cut up the text in the same way that it does.
 - That `to_floats` gives the nearest floats, and that `to_decimals` gives the digits that were asked for, right to about the last one. That's for binary exponents down to about -1200. With decimal exponents in the thousands, the last digits are only a bound.
