@@ -1,0 +1,45 @@
+// Questions about systems that are easy to answer slowly. Those of each kind have to be right to 12
+// digits, and take under 5 seconds together.
+import probability { Bounds, System, parse, ratio }
+
+// Asks about each of these names, whose true chance is between `below` and `above`.
+fn answers_in_time(title: Str, system: System, names: [Text], below: Str, above: Str) -> Bool {
+  var workspace = system.workspace(), answers = List<Bounds>()
+  start = Clock.monotonic()
+  for name in names { answers.push(system.chance_of(name, edit workspace)) }
+  elapsed = Clock.monotonic() - start
+  Console.print("{title} took {elapsed}: {answers[0]}")
+
+  (least, most) = (parse(below), parse(above))
+  elapsed < 5s and answers.all(answer => {
+    answer.rank(least) == :more_likely and answer.rank(most) == :less_likely
+  })
+}
+
+// Each question reaches 19 names of the 1.7 million.
+fn each_dam_of_an_inventory() -> Bool {
+  var inventory = System(), dams = List<Text>()
+  (mains, generator, is_free) = (parse("0.999"), parse("0.98"), parse("0.99999"))
+  for dam in 0..90_000 {
+    inventory.add_event("{dam} mains", mains)
+    inventory.add_event("{dam} generator", generator)
+    inventory.add_any("{dam} power", ["{dam} mains", "{dam} generator"])
+    for gate in 0..6 {
+      inventory.add_event("{dam} free {gate}", is_free)
+      inventory.add_all("{dam} opens {gate}", ["{dam} free {gate}", "{dam} power"])
+    }
+
+    inventory.add_at_least("{dam} enough", 2, List.filled_by(6, gate => "{dam} opens {gate}"))
+    inventory.add_complement("{dam} too few", "{dam} enough")
+    inventory.add_event("{dam} flood", ratio(1, 1000))
+    inventory.add_all("{dam} overtopped", ["{dam} flood", "{dam} too few"])
+    dams.push("{dam} overtopped")
+  }
+
+  answers_in_time("90,000 dams", inventory, dams, "1.9999999999999e-8", "2.0000000000001e-8")
+}
+
+fn main() -> u8 {
+  passed = [each_dam_of_an_inventory()]
+  u8(passed.has(false))
+}
