@@ -1,4 +1,4 @@
-// Asking a system for the chance of an event or a part, and finding what that question shares.
+// Asking a system for the chance of an event or a part.
 part of probability
 
 // Each shared event doubles the time that a question takes.
@@ -18,23 +18,16 @@ pub Unanswered is Shown {
 }
 
 // The space that a question borrows. One can serve for any number of questions and systems.
-pub type Workspace { roles: List<Role>, plan: Plan }
-  claim @plan.size() == @roles.size
-
-// What a node is to the question that's being asked.
-type Role =
-  | unreached
-  | used_once
-  | shared   // It's used more than once, so it's supposed to happen, and then not to.
-  | decided  // The shared nodes leave nothing about it to chance, so it can be used freely.
+pub type Workspace { reach: Reach, plan: Plan }
+  claim @plan.size() == @reach.size()
 
 pub fn Workspace.new(size: Size) -> Workspace {
   claim result.size() == size
 
-  Workspace { roles: List.filled(size, :unreached), plan: Plan(size) }
+  Workspace { reach: Reach(size), plan: Plan(size) }
 }
 
-pub fn Workspace.size(self) -> Size { @roles.size }
+pub fn Workspace.size(self) -> Size { @reach.size() }
 
 // Makes enough space to ask about anything that's been declared so far.
 pub fn System.workspace(self) -> Workspace {
@@ -65,10 +58,11 @@ pub fn System.chance_of(self, name: Str, edit workspace: Workspace) -> Bounds fa
   size = @workspace_size(asked)
   if workspace.size() < size { fail :needs_workspace(size) }
 
-  shared_count = @find_roles(edit workspace.roles[..asked + 1])
+  workspace.reach.find(self, asked)
+  shared_count = workspace.reach.shared_count()
   if shared_count > max_shared { fail :too_many_shared(shared_count) }
 
-  workspace.plan.prepare(self, workspace.roles[..asked + 1], shared_count)
+  workspace.plan.prepare(self, workspace.reach, shared_count)
   workspace.plan.run(asked, shared_count)
 }
 
@@ -76,38 +70,6 @@ fn System.workspace_size(self, asked: Size) -> Size {
   proved require asked < @nodes.size
 
   max(asked + 1, @nodes[asked].end)
-}
-
-// Gives each node its role in a question about the last of them, and counts the shared ones.
-//
-// What's shared is the node at which routes meet. So a shared part counts once, and an event that's
-// only used by that part doesn't count at all.
-fn System.find_roles(self, edit roles: [Role]) -> Size {
-  proved require 0 < roles.size <= @nodes.size
-
-  claim result == roles.count(role => role is :shared)
-
-  roles.fill(:unreached)
-  roles[roles.size - 1] = :used_once
-  for id in reverse 0..roles.size {
-    if roles[id] is :unreached { continue }
-    for member in @members_of(id) {
-      roles[member] = if roles[member] is :unreached { :used_once } else { :shared }
-    }
-  }
-
-  for id in 0..roles.size {
-    if roles[id] is :unreached { continue }
-    is_decided = if @nodes[id].rule is :event(chance) {
-      chance.is_impossible() or chance.is_certain()
-    } else {
-      @members_of(id).all(member => roles[member] is :shared | :decided)
-    }
-
-    if is_decided { roles[id] = :decided }
-  }
-
-  roles.count(role => role is :shared)
 }
 
 fn System.members_of(self, id: Size) -> [Size] {

@@ -76,29 +76,20 @@ fn Plan.new(size: Size) -> Plan {
 fn Plan.size(self) -> Size { @links.size }
 
 // Gives a link to each node that the question reaches.
-fn Plan.prepare(edit self, system: System, roles: [Role], shared_count: Size) {
-  proved require 0 < roles.size <= system.nodes.size
-  proved require system.workspace_size(roles.size - 1) <= @size()
-  proved require shared_count == roles.count(role => role is :shared), shared_count <= max_shared
-
+fn Plan.prepare(edit self, system: System, reach: Reach, shared_count: Size) {
   claim @size() == (old self).size()
   claim never panics
 
   @step_count = 0
   var bit = shared_count
-  for id, role in roles {
-    invariant bit == roles[id..].count(later => later is :shared)
-    invariant @step_count <= id
-
-    if role is :unreached { continue }
-
+  for id in reach.ids[..reach.count] {
     @links[id] = match system.nodes[id].rule {
       :event(chance) => Link.fixed(chance)
       :complement => @links[system.members_of(id)[0]].complement()
       :at_least(needed) => @link_part(needed, system.members_of(id), system.nodes[id].first)
     }
 
-    if role is :shared {
+    if reach.visits[id].role is :shared {
       bit -= 1
       @shared[bit] = @links[id]
       @links[id] = Link.to(:shared(bit))

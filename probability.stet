@@ -14,6 +14,7 @@ part reading
 part writing
 part system
 part asking
+part reach
 part plan
 part proofs/blending
 part proofs/several
