@@ -39,7 +39,40 @@ fn each_dam_of_an_inventory() -> Bool {
   answers_in_time("90,000 dams", inventory, dams, "1.9999999999999e-8", "2.0000000000001e-8")
 }
 
+// A spillway's 200 gates use two supplies, and a ring beside it uses 18 others.
+fn spillway_beside_a_ring(is_ring_first: Bool) -> Bool {
+  var dam = System(), gates = List<Text>(), pairs = List<Text>()
+  own: List<Text> = ["mains", "generator"]
+  others = List.filled_by(18, i => "supply {i}")
+  for supply in if is_ring_first { others + own } else { own + others } {
+    dam.add_event(supply, parse("1e-3"))
+  }
+
+  for i in 0..200 {
+    dam.add_event("jam {i}", parse("1e-2"))
+    dam.add_any("gate {i}", ["jam {i}", own[i % 2]])
+    gates.push("gate {i}")
+  }
+
+  for i in 0..18 {
+    dam.add_all("pair {i}", [others[i], others[(i + 1) % 18]])
+    pairs.push("pair {i}")
+  }
+
+  dam.add_at_least("spillway", 120, gates)
+  dam.add_any("ring", pairs)
+  dam.add_any("spillway or ring", ["spillway", "ring"])
+  dam.add_any("ring or spillway", ["ring", "spillway"])
+  names: List<Text> = ["spillway or ring", "ring or spillway"]
+  answers_in_time("A spillway and a ring", dam, names, "1.8981865252328e-5", "1.8981865252329e-5")
+}
+
 fn main() -> u8 {
-  passed = [each_dam_of_an_inventory()]
+  passed = [
+    each_dam_of_an_inventory(),
+    spillway_beside_a_ring(is_ring_first: false),
+    spillway_beside_a_ring(is_ring_first: true),
+  ]
+
   u8(passed.has(false))
 }
