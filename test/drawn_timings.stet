@@ -50,11 +50,80 @@ fn ignores_what_is_not_reached(edit rng: Rng) -> Bool {
   })
 }
 
+// A part that needs some of its gates to fail. Each gate fails if it jams, or if both of the
+// supplies beside it do.
+data Ring { name: Text, supplies: Size, gates: Size, needed: Size }
+
+// One has much work on a few supplies, and the other has a little on many.
+fn draw_rings(edit rng: Rng) -> List<Ring> {
+  (gates, supplies) = (rng.between(60, 90), rng.between(11, 13))
+  [
+    Ring { name: "wide", supplies: rng.between(2, 3), gates, needed: rng.between(20, 40) },
+    Ring { name: "long", supplies, gates: supplies, needed: rng.between(1, 3) },
+  ]
+}
+
+// Declares the rings' supplies in a drawn order, and then the rings.
+fn describe(edit rng: Rng, rings: [Ring]) -> System {
+  var system = System()
+  var supplies = rings.flat_map(ring => List.filled_by(ring.supplies, i => "{ring.name} {i}"))
+  rng.shuffle(edit supplies)
+  for supply in supplies { system.add_event(supply, ratio(1, 1000)) }
+  for ring in rings {
+    gates = List.filled_by(ring.gates, i => "{ring.name} gate {i}")
+    for i, gate in gates {
+      beside = List.filled_by(2, side => "{ring.name} {(i + side) % ring.supplies}")
+      system.add_event("{gate} jams", ratio(1, 100))
+      system.add_all("{gate} is dark", beside)
+      system.add_any(gate, ["{gate} jams", "{gate} is dark"])
+    }
+
+    system.add_at_least(ring.name, ring.needed, gates)
+  }
+
+  system
+}
+
+// The rings are used once or twice each, as they are or through a complement.
+fn adds_the_times_of_separate_parts(edit rng: Rng) -> Bool {
+  rings = draw_rings(edit rng)
+  var system = describe(edit rng, rings), members = List<Text>()
+  for ring in rings {
+    system.add_complement("not {ring.name}", ring.name)
+    for _ in 0..rng.between(1, 2) {
+      members.push(if rng.chance(0.5) { ring.name } else { "not {ring.name}" })
+    }
+  }
+
+  needed = rng.between(1, members.size)
+  system.add_at_least("forward", needed, members)
+  system.add_at_least("backward", needed, members.reversed())
+  sum = time_of(system, "wide") + time_of(system, "long")
+  is_about("Separate parts", max(time_of(system, "forward"), time_of(system, "backward")), sum)
+}
+
+// A third part uses a supply of each ring, so they can't be worked out apart.
+fn takes_as_long_in_any_order(edit rng: Rng) -> Bool {
+  rings = draw_rings(edit rng)
+  var times = List<Duration>(), members: List<Text> = ["wide", "tie", "long"]
+  for _ in 0..2 {
+    var system = describe(edit rng, rings)
+    system.add_all("tie", ["wide 0", "long 0"])
+    system.add_any("fails", members)
+    times.push(time_of(system, "fails"))
+    members.reverse()
+  }
+
+  is_about("Tied parts", max(times[0], times[1]), min(times[0], times[1]))
+}
+
 fn main() -> u8 {
   var passed = true
   for seed in 0..4 {
     var rng = random.new(u64(seed))
     if not ignores_what_is_not_reached(edit rng) { passed = false }
+    if not adds_the_times_of_separate_parts(edit rng) { passed = false }
+    if not takes_as_long_in_any_order(edit rng) { passed = false }
   }
 
   u8(not passed)
