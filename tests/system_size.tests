@@ -22,19 +22,86 @@ fn add_gates(edit system: System, count: Size, jams: Bounds) -> List<Text> {
   })
 }
 
-test "sixteen supplies in a ring are each shared by two gates" {
-  var dam = System(), gates = List<Text>()
-  supplies = add_events(edit dam, "supply", 16, parse("1e-3"))
-  for i, jam in add_events(edit dam, "jam", 16, parse("1e-4")) {
-    dam.add_all("dark {i}", [supplies[i], supplies[(i + 1) % 16]])
-    dam.add_any("gate {i}", [jam, "dark {i}"])
-    gates.push("gate {i}")
+// Declares a part that happens if three of the gates between sixteen supplies fail.
+fn add_ring(edit dam: System, name: Str) {
+  var gates = List<Text>()
+  supplies = add_events(edit dam, "{name} supply", 16, parse("1e-3"))
+  for i, jam in add_events(edit dam, "{name} jam", 16, parse("1e-4")) {
+    dam.add_all("{name} dark {i}", [supplies[i], supplies[(i + 1) % 16]])
+    dam.add_any("{name} gate {i}", [jam, "{name} dark {i}"])
+    gates.push("{name} gate {i}")
   }
 
-  dam.add_at_least("three fail", 3, gates)
+  dam.add_at_least(name, 3, gates)
+}
+
+// Declares dams of two gates, one on each of these supplies, and returns their names.
+fn add_dams(edit system: System, supplies: [Text]) -> List<Text> {
+  dams = List.filled_by(supplies.size, i => "dam {i}")
+  for i, dam in dams {
+    for (gate, jams) in [("A", "1e-2"), ("B", "1e-3")] {
+      system.add_event("{dam} {gate} jams", parse(jams))
+      system.add_any("{dam} {gate} fails", ["{dam} {gate} jams", supplies[i]])
+    }
+
+    system.add_all(dam, ["{dam} A fails", "{dam} B fails"])
+  }
+
+  dams
+}
+
+fn expect_between(bounds: Bounds, below: Str, above: Str) {
+  expect bounds.rank(parse(below)) == :more_likely and bounds.rank(parse(above)) == :less_likely
+}
+
+test "sixteen supplies in a ring are each shared by two gates" {
+  var dam = System()
+  add_ring(edit dam, "three fail")
   answer = ask(dam, "three fail")
   expect answer.rank(parse("6.14803807032679e-10")) == :more_likely
   expect answer.rank(parse("6.14803807032680e-10")) == :less_likely
+}
+
+test "three rings with no event in common each have the limit to themselves" {
+  var dam = System()
+  rings: List<Text> = ["east", "middle", "west"]
+  for ring in rings { add_ring(edit dam, ring) }
+  dam.add_at_least("two fail", 2, rings)
+  expect_between(ask(dam, "two fail"), "1.13395116296085e-18", "1.13395116296086e-18")
+}
+
+test "21 dams that each have their own supply are answered" {
+  var system = System()
+  supplies = add_events(edit system, "power out", 21, parse("1e-4"))
+  system.add_any("any fails", add_dams(edit system, supplies))
+  expect_between(ask(system, "any fails"), "2.30743981550560e-3", "2.30743981550561e-3")
+}
+
+test "100 dams can share a flood, and two of them a supply" {
+  (second_supply, below, above) = each(
+    (1, "1.09402207329500e-5", "1.09402207329501e-5"),
+    (0, "1.08413048634364e-5", "1.08413048634365e-5"),
+  )
+
+  var system = System(), supplies = add_events(edit system, "power out", 100, parse("1e-4"))
+  supplies[1] = "power out {second_supply}"
+  system.add_event("flood", parse("1e-3"))
+  dams = add_dams(edit system, supplies)
+  for dam in dams { system.add_all("{dam} is overtopped", [dam, "flood"]) }
+  system.add_any("any is overtopped", dams.map(dam => "{dam} is overtopped"))
+  expect_between(ask(system, "any is overtopped"), below, above)
+}
+
+test "a refusal gives the count of the self-contained part that's furthest over the limit" {
+  var system = System()
+  for count in [3, 21, 25] {
+    supplies = add_events(edit system, "supply of {count}", count, ratio(1, 3))
+    system.add_at_least("{count}", 3, supplies + supplies)
+  }
+
+  members: List<Text> = ["3", "21", "25", "3"]
+  system.add_any("any", each(members, members.reversed()))
+  expect ask(system, "any") fails :too_many_shared(25)
 }
 
 test "a shared part with a thousand events of its own is one shared event" {
