@@ -181,36 +181,62 @@ test "every answer is the least and greatest chance that the events allow" (seed
   }
 }
 
-// Counts the events that are reached by more than one route. A shared part whose events are each
-// used once in it, and nowhere else, counts as one.
-fn plain_shared_count(items: [Item], asked: Int) -> Int {
-  total = routes_from(items, asked).map(((even, odd)) => even + odd)
-  var counted_as = Map<Int, Int>()
-  for id in 0..items.size {
-    if total[id] < 2 { continue }
+fn route_counts(items: [Item], asked: Int) -> List<Int> {
+  routes_from(items, asked).map(((even, odd)) => even + odd)
+}
 
-    inner = routes_from(items, id).map(((even, odd)) => even + odd)
-    events = List.filled_by(items.size, i => i).filter(i => inner[i] > 0 and items[i] is :event(_))
-    if events.all(event => inner[event] == 1 and total[event] == total[id]) {
-      for event in events { counted_as[event] = id }
+// Counts the events that are reached by more than one route, within the part that's asked about. A
+// self-contained part further down counts as a single event.
+fn plain_shared_count(items: [Item], asked: Int) -> Int {
+  total = route_counts(items, asked)
+  var is_inside = List.filled(items.size, false), count = 0
+  for id in reverse 0..asked {
+    if total[id] == 0 or is_inside[id] { continue }
+
+    inner = route_counts(items, id)
+    beneath = List.filled_by(id, i => i).filter(i => inner[i] > 0)
+    if beneath.all(i => total[i] == total[id] * inner[i]) {
+      for i in beneath { is_inside[i] = true }
+      count += Int(total[id] > 1)
     }
   }
 
-  Set.of(counted_as.values()).size
+  count
+}
+
+// Counts the places in the whole question where routes meet, apart from those that leave nothing
+// more to chance. A question with few enough of these is answered too.
+fn meeting_count(items: [Item], asked: Int) -> Int {
+  total = route_counts(items, asked)
+  var uses = List.filled(items.size, 0), is_settled = List<Bool>(), count = 0
+  for id, item in items {
+    for member in item.members() { uses[member] += Int(total[id] > 0) }
+  }
+
+  for id, item in items {
+    is_decided = if item is :event(chance) {
+      chance.is_impossible() or chance.is_certain()
+    } else {
+      item.members().all(member => is_settled[member])
+    }
+
+    is_settled.push(is_decided or uses[id] > 1)
+    count += Int(uses[id] > 1 and not is_decided)
+  }
+
+  count
 }
 
 // With 21 more shared events, a question is refused, and the failure says how many it found.
 test "no more events are counted as shared than the routes call for" (seed: u64) {
   var rng = random.new(seed), items = random_items(edit rng, max_events: 12, max_ranges: 12)
-  (asked, extra) = (items.size - 1, List.filled_by(21, i => items.size + i))
+  drawn = List.filled_by(rng.below(6), _ => rng.below(items.size)) + [items.size - 1]
+  extra = List.filled_by(21, i => items.size + i)
   items.grow_by(21, :event(ratio(1, 3)))
-  items.push(:all(extra + extra + [asked]))
+  items.push(:all(extra + extra + drawn))
 
-  system = describe(items)
+  (system, asked) = (describe(items), items.size - 1)
   var workspace = system.workspace(), found = 0
-  _ = system.chance_of("{items.size - 1}", edit workspace) catch :too_many_shared(count) {
-    found = count
-  }
-
-  expect 21 <= found <= 21 + plain_shared_count(items, asked)
+  _ = system.chance_of("{asked}", edit workspace) catch :too_many_shared(count) { found = count }
+  expect 21 <= found <= min(plain_shared_count(items, asked), meeting_count(items, asked))
 }
