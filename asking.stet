@@ -1,7 +1,7 @@
 // Asking a system for the chance of an event or a part.
 part of probability
 
-// Each shared event doubles the time that a question takes.
+// The most shared events that one self-contained part can have. Each may double its time.
 pub const max_shared = 20
 
 // Why a system didn't give a chance. There's no name in it, since copying one would allocate.
@@ -59,11 +59,18 @@ pub fn System.chance_of(self, name: Str, edit workspace: Workspace) -> Bounds fa
   if workspace.size() < size { fail :needs_workspace(size) }
 
   workspace.reach.find(self, asked)
-  shared_count = workspace.reach.shared_count()
-  if shared_count > max_shared { fail :too_many_shared(shared_count) }
+  most_shared = workspace.reach.most_shared()
+  if most_shared > max_shared { fail :too_many_shared(most_shared) }
 
-  workspace.plan.prepare(self, workspace.reach, shared_count)
-  workspace.plan.run(asked, shared_count)
+  for id in workspace.reach.ids[..workspace.reach.count] {
+    if not workspace.reach.visits[id].is_self_contained { continue }
+    workspace.plan.chances[id] = match @nodes[id].rule {
+      :event(chance) => chance
+      else => workspace.plan.chance_of_part(self, workspace.reach, id)
+    }
+  }
+
+  workspace.plan.chances[asked]
 }
 
 fn System.workspace_size(self, asked: Size) -> Size {

@@ -1,4 +1,4 @@
-// Works out a question's answer.
+// Works out the chance of a self-contained part, from those of the ones inside it.
 //
 // Once it's decided whether each shared node happens, the members of every part are independent. So
 // the answer is worked out for each combination of them, and those answers are blended. There can
@@ -30,6 +30,7 @@ type Step {
 
 // Each list is as long as the workspace's size, and a question uses the start of it.
 type Plan {
+  chances: List<Bounds>,       // For each self-contained node that's been worked out.
   links: List<Link>,           // For each node.
   shared: [Link; max_shared],  // Each shared node's own chance. Its users' links lead to its bit.
   steps: List<Step>,           // A step comes after the ones that it depends on.
@@ -63,6 +64,7 @@ fn Plan.new(size: Size) -> Plan {
 
   step = Step { first: 0, end: 1, needed: 1, counted: 0, lowest_bit: 0, chance: impossible() }
   Plan {
+    chances: List.filled(size, impossible()),
     links: List.filled(size, Link.to(:nothing)),
     shared: [Link.to(:nothing); max_shared],
     steps: List.filled(size, step),
@@ -75,25 +77,33 @@ fn Plan.new(size: Size) -> Plan {
 
 fn Plan.size(self) -> Size { @links.size }
 
-// Gives a link to each node that the question reaches.
-fn Plan.prepare(edit self, system: System, reach: Reach, shared_count: Size) {
-  claim @size() == (old self).size()
-  claim never panics
-
+fn Plan.chance_of_part(edit self, system: System, reach: Reach, id: Size) -> Bounds {
+  shared_count = reach.shared_count(id)
   @step_count = 0
   var bit = shared_count
-  for id in reach.ids[..reach.count] {
-    @links[id] = match system.nodes[id].rule {
-      :event(chance) => Link.fixed(chance)
-      :complement => @links[system.members_of(id)[0]].complement()
-      :at_least(needed) => @link_part(needed, system.members_of(id), system.nodes[id].first)
+  for inner in reach.inside(id) {
+    @links[inner] = if reach.visits[inner].is_self_contained {
+      Link.fixed(@chances[inner])
+    } else {
+      @link_node(system, inner)
     }
 
-    if reach.visits[id].role is :shared {
+    if reach.visits[inner].role is :shared {
       bit -= 1
-      @shared[bit] = @links[id]
-      @links[id] = Link.to(:shared(bit))
+      @shared[bit] = @links[inner]
+      @links[inner] = Link.to(:shared(bit))
     }
+  }
+
+  @links[id] = @link_node(system, id)
+  @run(id, shared_count)
+}
+
+fn Plan.link_node(edit self, system: System, id: Size) -> Link {
+  match system.nodes[id].rule {
+    :event(chance) => Link.fixed(chance)
+    :complement => @links[system.members_of(id)[0]].complement()
+    :at_least(needed) => @link_part(needed, system.members_of(id), system.nodes[id].first)
   }
 }
 
