@@ -5,9 +5,18 @@
 // be a million combinations, so whatever is the same in all of them is worked out beforehand.
 part of probability
 
-// A combination has a bit for each shared node, which is set if it happens. An earlier node has a
-// higher bit, since a later one's chance may depend on it.
+// A combination has a bit for each shared node, which is set if it happens. A later node has a
+// higher bit, and its chance may depend on lower ones.
 type Bit = Int where 0 <= it < max_shared
+
+// A set of shared nodes, such as those that happen in a combination.
+type Bits = u32
+
+type Shared {
+  link: Link,        // Its own chance. Its users' links lead to its bit.
+  depends_on: Bits,  // Itself, and whatever its chance depends on.
+  work: F64,         // About how many blends it takes to redo the steps that depend on it.
+}
 
 // A node's chance, as far as it's known before a combination is chosen. It's `if_so` when its
 // source happens, and `if_not` when it doesn't. A chain of parts of any length comes down to one of
@@ -23,17 +32,18 @@ type Step {
   end: Size,
   needed: Size,
   counted: Size,
-  lowest_bit: Int,  // Its chance stays the same while only lower bits change.
+  depends_on: Bits,  // Its chance stays the same while only other bits change.
   chance: Bounds,
 }
   claim 1 <= @needed <= @end - @first and @counted <= @end - @first
 
 // Each list is as long as the workspace's size, and a question uses the start of it.
 type Plan {
-  chances: List<Bounds>,       // For each self-contained node that's been worked out.
-  links: List<Link>,           // For each node.
-  shared: [Link; max_shared],  // Each shared node's own chance. Its users' links lead to its bit.
-  steps: List<Step>,           // A step comes after the ones that it depends on.
+  chances: List<Bounds>,  // For each self-contained node that's been worked out.
+  links: List<Link>,      // For each node.
+  shared: [Shared; max_shared],
+  shared_count: Size,
+  steps: List<Step>,  // A step comes after the ones that it depends on.
   step_count: Size,
   uncounted: List<Size>,  // From a step's `first`, the ids of the members that have a source.
   tallies: List<Bounds>,  // From a step's `first`, the tally of its other members.
@@ -43,7 +53,7 @@ type Plan {
   claim @tallies.size == @links.size and @reached.size == @links.size
   claim @step_count <= @links.size
   claim every link in @links { link.source.fits(@links.size) }
-  claim every link in @shared { link.source.fits(@links.size) }
+  claim every node in @shared { node.link.source.fits(@links.size) }
   claim every step in @steps { step.end <= @links.size }
   claim every id in @uncounted { id < @links.size }
 
@@ -62,11 +72,12 @@ fn Link.complement(self) -> Link {
 fn Plan.new(size: Size) -> Plan {
   claim result.size() == size
 
-  step = Step { first: 0, end: 1, needed: 1, counted: 0, lowest_bit: 0, chance: impossible() }
+  step = Step { first: 0, end: 1, needed: 1, counted: 0, depends_on: 0, chance: impossible() }
   Plan {
     chances: List.filled(size, impossible()),
     links: List.filled(size, Link.to(:nothing)),
-    shared: [Link.to(:nothing); max_shared],
+    shared: [Shared { link: Link.to(:nothing), depends_on: 0, work: 0.0 }; max_shared],
+    shared_count: 0,
     steps: List.filled(size, step),
     step_count: 0,
     uncounted: List.filled(size, 0),
@@ -78,9 +89,7 @@ fn Plan.new(size: Size) -> Plan {
 fn Plan.size(self) -> Size { @links.size }
 
 fn Plan.chance_of_part(edit self, system: System, reach: Reach, id: Size) -> Bounds {
-  shared_count = reach.shared_count(id)
-  @step_count = 0
-  var bit = shared_count
+  (@step_count, @shared_count) = (0, 0)
   for inner in reach.inside(id) {
     @links[inner] = if reach.visits[inner].is_self_contained {
       Link.fixed(@chances[inner])
@@ -89,14 +98,15 @@ fn Plan.chance_of_part(edit self, system: System, reach: Reach, id: Size) -> Bou
     }
 
     if reach.visits[inner].role is :shared {
-      bit -= 1
-      @shared[bit] = @links[inner]
+      (link, bit) = (@links[inner], @shared_count)
+      @shared[bit] = Shared { link, depends_on: @depends_on(link) | only(bit), work: 0.0 }
+      @shared_count += 1
       @links[inner] = Link.to(:shared(bit))
     }
   }
 
   @links[id] = @link_node(system, id)
-  @run(id, shared_count)
+  @run(id)
 }
 
 fn Plan.link_node(edit self, system: System, id: Size) -> Link {
@@ -120,7 +130,7 @@ fn Plan.link_part(edit self, needed: Count, members: [Size], first: Size) -> Lin
   if needed > members.size { return Link.fixed(impossible()) }
 
   @tallies[first..first + needed].fill(impossible())
-  var counted = 0, lowest_bit = max_shared
+  var counted = 0, depends_on: Bits = 0
   var source = Source.nothing, has_one_source = true
   for at, member in members {
     link = @links[member]
@@ -129,7 +139,7 @@ fn Plan.link_part(edit self, needed: Count, members: [Size], first: Size) -> Lin
       counted += 1
     } else {
       @uncounted[first + at - counted] = member
-      lowest_bit = min(lowest_bit, @lowest_bit_of(link.source))
+      depends_on |= @depends_on(link)
       if source is not :nothing and source != link.source { has_one_source = false }
       source = link.source
     }
@@ -140,7 +150,7 @@ fn Plan.link_part(edit self, needed: Count, members: [Size], first: Size) -> Lin
     end: first + members.size,
     needed,
     counted,
-    lowest_bit,
+    depends_on,
     chance: impossible(),
   }
 
@@ -149,53 +159,81 @@ fn Plan.link_part(edit self, needed: Count, members: [Size], first: Size) -> Lin
     return Link { source, if_so, if_not: @finish(step, :supposing(false)) }
   }
 
+  work = F64(members.size - counted) * F64(min(needed, members.size - needed + 1))
+  for bit in 0..@shared_count {
+    if has_bit(depends_on, bit) { @shared[bit].work += work }
+  }
+
   @steps[@step_count] = step
   @step_count += 1
   Link.to(:step(@step_count - 1))
 }
 
-fn Plan.lowest_bit_of(self, source: Source) -> Int {
-  proved require source.fits(@size())
+fn Plan.depends_on(self, link: Link) -> Bits {
+  proved require link.source.fits(@size())
 
-  match source {
-    :nothing => max_shared
-    :shared(bit) => bit
-    :step(index) => @steps[index].lowest_bit
+  match link.source {
+    :nothing => 0
+    :shared(bit) => @shared[bit].depends_on
+    :step(index) => @steps[index].depends_on
   }
 }
 
 // What's taken to happen: a whole combination, or just whether the one source in question does.
-type Case = combination(Int) | supposing(Bool)
+type Case = combination(Bits) | supposing(Bool)
 
 // Blends the answers that all the combinations give.
-fn Plan.run(edit self, asked: Size, shared_count: Size) -> Bounds {
-  proved require asked < @size(), shared_count <= max_shared
+fn Plan.run(edit self, asked: Size) -> Bounds {
+  proved require asked < @size()
 
   claim @size() == (old self).size()
   claim never panics
 
+  order = @by_work()
   var answer = impossible(), if_not = [impossible(); max_shared]
-  for combination in 0..1 << shared_count {
+  var combination: Bits = 0, changed: Bits = ~0
+  for _ in 0..1 << @shared_count {
     case = Case.combination(combination)
-    highest_changed_bit = u64(combination).trailing_zeros()
     for index in 0..@step_count {
-      if @steps[index].lowest_bit > highest_changed_bit { continue }
+      if (@steps[index].depends_on & changed) == 0 { continue }
       @steps[index].chance = @finish(@steps[index], case)
     }
 
     // An answer waits in `if_not` for the one that differs from it by just that bit.
     answer = @chance_of(@links[asked], case)
-    for bit in 0..shared_count {
+    changed = 0
+    for bit in order[..@shared_count] {
+      changed |= only(bit)
       if not has_bit(combination, bit) {
         if_not[bit] = answer
         break
       }
 
-      answer = @chance_of(@shared[bit], case).blend(answer, if_not[bit])
+      answer = @chance_of(@shared[bit].link, case).blend(answer, if_not[bit])
     }
+
+    combination ^= changed
   }
 
   answer
+}
+
+// Lists the shared nodes from the one that should change most often, which is the one with the
+// least work. Each has to come before those that its chance depends on. It does, since they have
+// all of its work, and a tie goes to the higher bit.
+fn Plan.by_work(self) -> [Bit; max_shared] {
+  var order: [Bit; max_shared] = [0; max_shared]
+  for bit in 0..@shared_count {
+    var at = bit
+    while at > 0 and @shared[order[at - 1]].work >= @shared[bit].work {
+      order[at] = order[at - 1]
+      at -= 1
+    }
+
+    order[at] = bit
+  }
+
+  order
 }
 
 // Counts the members that a step has left, and returns its chance.
@@ -233,7 +271,9 @@ fn Plan.chance_of(self, link: Link, case: Case) -> Bounds {
   if happens { link.if_so } else { link.if_not }
 }
 
-fn has_bit(combination: Int, bit: Bit) -> Bool { ((combination >> bit) & 1) == 1 }
+fn only(bit: Bit) -> Bits { 1 << bit }
+
+fn has_bit(bits: Bits, bit: Bit) -> Bool { (bits & only(bit)) != 0 }
 
 // Counts one more member of a part that needs `reached.size` of them, and has `spare` more than
 // that. As in `tally`, reached[j] is the chance that more than j of those so far have happened.
