@@ -67,11 +67,45 @@ fn spillway_beside_a_ring(is_ring_first: Bool) -> Bool {
   answers_in_time("A spillway and a ring", dam, names, "1.8981865252328e-5", "1.8981865252329e-5")
 }
 
+// Twenty supplies feed the gates in turn. With a backup, a gate only stops if that fails too.
+fn add_gates(edit dam: System, count: Size, has_backup: Bool) -> List<Text> {
+  for i in 0..20 { dam.add_event("supply {i}", parse("1e-3")) }
+  gates = List.filled_by(count, i => "gate {i}")
+  for i, gate in gates {
+    dam.add_event("jam {i}", parse("1e-4"))
+    if has_backup {
+      dam.add_event("backup {i}", parse("1e-2"))
+      dam.add_all("dark {i}", ["supply {i % 20}", "backup {i}"])
+    }
+
+    dam.add_any(gate, ["jam {i}", if has_backup { "dark {i}" } else { "supply {i % 20}" }])
+  }
+
+  gates
+}
+
+fn half_of_the_gates() -> Bool {
+  var dam = System()
+  dam.add_at_least("half", 200, add_gates(edit dam, 400, has_backup: false))
+  answers_in_time("200 of 400", dam, ["half"], "1.8308331132328e-25", "1.8308331132329e-25")
+}
+
+fn gates_with_backups() -> Bool {
+  var dam = System()
+  gates = add_gates(edit dam, 2000, has_backup: true)
+  dam.add_at_least("three", 3, gates[..1000])
+  dam.add_any("any", gates)
+  answers_in_time("3 of 1,000", dam, ["three"], "6.1173026851487e-4", "6.1173026851488e-4")
+    and answers_in_time("Any of 2,000", dam, ["any"], "0.19159602366300", "0.19159602366301")
+}
+
 fn main() -> u8 {
   passed = [
     each_dam_of_an_inventory(),
     spillway_beside_a_ring(is_ring_first: false),
     spillway_beside_a_ring(is_ring_first: true),
+    half_of_the_gates(),
+    gates_with_backups(),
   ]
 
   u8(passed.has(false))
