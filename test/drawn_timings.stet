@@ -117,6 +117,66 @@ fn takes_as_long_in_any_order(edit rng: Rng) -> Bool {
   is_about("Tied parts", max(times[0], times[1]), min(times[0], times[1]))
 }
 
+// Each member is a chain of drawn parts that starts from one supply, or from none.
+fn members_on_one_supply_each(seed: u64, supplies: Size) -> System {
+  var rng = random.new(seed), system = System(), members = List<Text>()
+  for i in 0..supplies {
+    system.add_event("supply {i} cut", ratio(1, 1000))
+    system.add_event("supply {i} out", ratio(1, 1000))
+    system.add_any("supply {i}", ["supply {i} cut", "supply {i} out"])
+  }
+
+  for i in 0..rng.between(60, 100) {
+    system.add_event("own {i}", ratio(1, 100))
+    start: Text = if rng.chance(0.9) { "supply {i % supplies}" } else { "own {i}" }
+    var last = start
+    for link in 0..rng.below(4) {
+      name = "member {i} {link}"
+      system.add_event("{name} fault", ratio(1, 100))
+      members_here: List<Text> = [last, "{name} fault", "supply {i % supplies}"]
+      if rng.chance(0.3) {
+        system.add_complement(name, last)
+      } else {
+        system.add_at_least(name, rng.between(1, 2), members_here[..rng.between(2, 3)])
+      }
+
+      last = name
+    }
+
+    members.push(last)
+  }
+
+  system.add_at_least("part", rng.between(1, members.size), members)
+  system.add_event("flood", ratio(1, 1000))
+  system.add_all("fails", ["part", "flood"])
+  system
+}
+
+fn takes_as_long_on_more_supplies(seed: u64) -> Bool {
+  (few, many) = (members_on_one_supply_each(seed, 2), members_on_one_supply_each(seed, 16))
+  is_about("Members on 16 supplies", time_of(many, "fails"), time_of(few, "fails"))
+}
+
+// Each ring's gates are counted by two members of one part, so neither member is self-contained.
+fn adds_the_times_of_separate_members(edit rng: Rng) -> Bool {
+  var rings = List<Ring>(), members = List<Text>()
+  for name in ["east", "west"] {
+    rings.push(Ring { name, supplies: 7, gates: rng.between(30, 40), needed: rng.between(10, 20) })
+  }
+
+  var system = describe(edit rng, rings)
+  for ring in rings {
+    system.add_all("{ring.name} ends", ["{ring.name} gate 0", "{ring.name} gate 4"])
+    system.add_any("{ring.name} alone", [ring.name, "{ring.name} ends"])
+    members.extend([ring.name, "{ring.name} ends"])
+  }
+
+  rng.shuffle(edit members)
+  system.add_at_least("fails", rng.between(1, 4), members)
+  sum = time_of(system, "east alone") + time_of(system, "west alone")
+  is_about("Separate members", time_of(system, "fails"), sum)
+}
+
 fn main() -> u8 {
   var passed = true
   for seed in 0..4 {
@@ -124,6 +184,8 @@ fn main() -> u8 {
     if not ignores_what_is_not_reached(edit rng) { passed = false }
     if not adds_the_times_of_separate_parts(edit rng) { passed = false }
     if not takes_as_long_in_any_order(edit rng) { passed = false }
+    if not takes_as_long_on_more_supplies(rng.next()) { passed = false }
+    if not adds_the_times_of_separate_members(edit rng) { passed = false }
   }
 
   u8(not passed)
