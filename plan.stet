@@ -45,9 +45,11 @@ type Plan {
   shared_count: Size,
   steps: List<Step>,  // A step comes after the ones that it depends on.
   step_count: Size,
-  uncounted: List<Size>,  // From a step's `first`, the ids of the members that have a source.
+  uncounted: List<Size>,  // Up to a step's `end`, the ids of the members that have a source.
   tallies: List<Bounds>,  // From a step's `first`, the tally of its other members.
   reached: List<Bounds>,  // The tally that's being finished.
+  // Tallies to be blended. This has `max_shared` more, for a tiny workspace.
+  waiting: List<Bounds>,
 }
   claim @steps.size == @links.size and @uncounted.size == @links.size
   claim @tallies.size == @links.size and @reached.size == @links.size
@@ -56,6 +58,8 @@ type Plan {
   claim every node in @shared { node.link.source.fits(@links.size) }
   claim every step in @steps { step.end <= @links.size }
   claim every id in @uncounted { id < @links.size }
+
+fn Step.spare(self) -> Size { @end - @first - @needed }
 
 spec fn Source.fits(self, size: Int) -> Bool {
   if self is :step(index) { index < size } else { true }
@@ -83,6 +87,7 @@ fn Plan.new(size: Size) -> Plan {
     uncounted: List.filled(size, 0),
     tallies: List.filled(size, impossible()),
     reached: List.filled(size, impossible()),
+    waiting: List.filled(size + max_shared, impossible()),
   }
 }
 
@@ -94,7 +99,7 @@ fn Plan.chance_of_part(edit self, system: System, reach: Reach, id: Size) -> Bou
     @links[inner] = if reach.visits[inner].is_self_contained {
       Link.fixed(@chances[inner])
     } else {
-      @link_node(system, inner)
+      @link_node(system, inner, is_top: false)
     }
 
     if reach.visits[inner].role is :shared {
@@ -105,20 +110,21 @@ fn Plan.chance_of_part(edit self, system: System, reach: Reach, id: Size) -> Bou
     }
   }
 
-  @links[id] = @link_node(system, id)
-  @run(id)
+  @link_node(system, id, is_top: true).if_so
 }
 
-fn Plan.link_node(edit self, system: System, id: Size) -> Link {
+// The top node is the self-contained part itself. Its link has no source, since nothing else uses
+// the shared nodes.
+fn Plan.link_node(edit self, system: System, id: Size, is_top: Bool) -> Link {
   match system.nodes[id].rule {
     :event(chance) => Link.fixed(chance)
     :complement => @links[system.members_of(id)[0]].complement()
-    :at_least(needed) => @link_part(needed, system.members_of(id), system.nodes[id].first)
+    :at_least(needed) => @link_part(needed, system.members_of(id), system.nodes[id].first, is_top)
   }
 }
 
 // Returns the link for at least `needed` of these members, and adds a step if it takes one.
-fn Plan.link_part(edit self, needed: Count, members: [Size], first: Size) -> Link {
+fn Plan.link_part(edit self, needed: Count, members: [Size], first: Size, is_top: Bool) -> Link {
   proved require first + members.size <= @size(), @step_count < @size()
   proved require every member in members { member < @size() }
 
@@ -138,7 +144,7 @@ fn Plan.link_part(edit self, needed: Count, members: [Size], first: Size) -> Lin
       count_member(edit @tallies[first..first + needed], link.if_so, counted, members.size - needed)
       counted += 1
     } else {
-      @uncounted[first + at - counted] = member
+      @uncounted[first + members.size - 1 - (at - counted)] = member
       depends_on |= @depends_on(link)
       if source is not :nothing and source != link.source { has_one_source = false }
       source = link.source
@@ -154,12 +160,14 @@ fn Plan.link_part(edit self, needed: Count, members: [Size], first: Size) -> Lin
     chance: impossible(),
   }
 
+  if source is :nothing { return Link.fixed(@tallies[first + needed - 1]) }
+  if is_top { return Link.fixed(@count_groups(step)) }
   if has_one_source {
     if_so = @finish(step, :supposing(true))
     return Link { source, if_so, if_not: @finish(step, :supposing(false)) }
   }
 
-  work = F64(members.size - counted) * F64(min(needed, members.size - needed + 1))
+  work = F64(members.size - counted) * F64(min(needed, step.spare() + 1))
   for bit in 0..@shared_count {
     if has_bit(depends_on, bit) { @shared[bit].work += work }
   }
@@ -182,80 +190,31 @@ fn Plan.depends_on(self, link: Link) -> Bits {
 // What's taken to happen: a whole combination, or just whether the one source in question does.
 type Case = combination(Bits) | supposing(Bool)
 
-// Blends the answers that all the combinations give.
-fn Plan.run(edit self, asked: Size) -> Bounds {
-  proved require asked < @size()
-
-  claim @size() == (old self).size()
-  claim never panics
-
-  order = @by_work()
-  var answer = impossible(), if_not = [impossible(); max_shared]
-  var combination: Bits = 0, changed: Bits = ~0
-  for _ in 0..1 << @shared_count {
-    case = Case.combination(combination)
-    for index in 0..@step_count {
-      if (@steps[index].depends_on & changed) == 0 { continue }
-      @steps[index].chance = @finish(@steps[index], case)
-    }
-
-    // An answer waits in `if_not` for the one that differs from it by just that bit.
-    answer = @chance_of(@links[asked], case)
-    changed = 0
-    for bit in order[..@shared_count] {
-      changed |= only(bit)
-      if not has_bit(combination, bit) {
-        if_not[bit] = answer
-        break
-      }
-
-      answer = @chance_of(@shared[bit].link, case).blend(answer, if_not[bit])
-    }
-
-    combination ^= changed
-  }
-
-  answer
-}
-
-// Lists the shared nodes from the one that should change most often, which is the one with the
-// least work. Each has to come before those that its chance depends on. It does, since they have
-// all of its work, and a tie goes to the higher bit.
-fn Plan.by_work(self) -> [Bit; max_shared] {
-  var order: [Bit; max_shared] = [0; max_shared]
-  for bit in 0..@shared_count {
-    var at = bit
-    while at > 0 and @shared[order[at - 1]].work >= @shared[bit].work {
-      order[at] = order[at - 1]
-      at -= 1
-    }
-
-    order[at] = bit
-  }
-
-  order
-}
-
 // Counts the members that a step has left, and returns its chance.
 fn Plan.finish(edit self, step: Step, case: Case) -> Bounds {
+  @count_rest(step, step.needed - 1, case)
+  @reached[step.needed - 1]
+}
+
+// Counts the members that a step has left, and leaves their tally in
+// `reached[lowest..step.needed]`.
+fn Plan.count_rest(edit self, step: Step, lowest: Size, case: Case) {
   proved require step.end <= @size()
 
   claim @size() == (old self).size()
   claim never panics
 
   size = step.end - step.first
-  spare = size - step.needed
+  spare = size - lowest - 1
   for j in max(step.counted - spare - 1, 0)..step.needed { @reached[j] = @tallies[step.first + j] }
   for at in step.counted..size {
-    chance = @chance_of(@links[@uncounted[step.first + at - step.counted]], case)
+    chance = @chance_of(@links[@uncounted[step.first + at]], case)
     count_member(edit @reached[..step.needed], chance, at, spare)
 
     // In most combinations, so many shared events happen that a wide part is soon decided.
-    if @reached[step.needed - 1].is_certain() { return certain() }
-    if at >= spare and @reached[at - spare].is_impossible() { return impossible() }
+    if @reached[step.needed - 1].is_certain() { return }
+    if at >= spare and @reached[at - spare].is_impossible() { return }
   }
-
-  @reached[step.needed - 1]
 }
 
 fn Plan.chance_of(self, link: Link, case: Case) -> Bounds {

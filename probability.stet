@@ -16,6 +16,7 @@ part system
 part asking
 part reach
 part plan
+part groups
 part proofs/blending
 part proofs/several
 part proofs/digits

@@ -158,27 +158,58 @@ fn expect_near(bound: Exact, truth: Exact, widening: Exact) {
   expect bound.is_at_most(truth.plus(margin)) and truth.is_at_most(bound.plus(margin))
 }
 
+fn expect_answers(items: [Item], edit workspace: Workspace) {
+  system = describe(items)
+  truths = corners(items).map(chances => true_chances(items, chances))
+  for id in reverse 0..items.size {
+    answer = system.chance_of("{id}", edit workspace)
+    (least, most) = exact.extremes(truths.map(chances => chances[id]))
+    expect least.is_within(answer) and most.is_within(answer)
+    expect answer.is_impossible() == most.equals(exact.ratio(0, 1))
+    expect answer.is_certain() == least.equals(exact.ratio(1, 1))
+
+    widening = allowed_widening(items, id)
+    expect_near(exact.of(answer.lower), least, widening)
+    expect_near(exact.of(answer.upper), most, widening)
+  }
+}
+
 test "every answer is the least and greatest chance that the events allow" (seed: u64) {
   set_time_limit(120s)
 
   // One workspace serves for every question, so each finds what the last one left in it.
   var rng = random.new(seed), workspace = Workspace(200)
   for max_events in [2, 4, 7] {
-    items = random_items(edit rng, max_events, max_ranges: 3)
-    system = describe(items)
-    truths = corners(items).map(chances => true_chances(items, chances))
-    for id in reverse 0..items.size {
-      answer = system.chance_of("{id}", edit workspace)
-      (least, most) = exact.extremes(truths.map(chances => chances[id]))
-      expect least.is_within(answer) and most.is_within(answer)
-      expect answer.is_impossible() == most.equals(exact.ratio(0, 1))
-      expect answer.is_certain() == least.equals(exact.ratio(1, 1))
-
-      widening = allowed_widening(items, id)
-      expect_near(exact.of(answer.lower), least, widening)
-      expect_near(exact.of(answer.upper), most, widening)
-    }
+    expect_answers(random_items(edit rng, max_events, max_ranges: 3), edit workspace)
   }
+}
+
+// Returns a few groups of events and parts, and then a part that lists many of them in any order.
+fn random_groups(edit rng: Rng) -> List<Item> {
+  var items = List<Item>(), members = List<Int>()
+  shapes: List<List<Int>> = [[1, 1, 1, 1], [1, 2, 3], [4, 4]]
+  for events in shapes[rng.below(3)] {
+    group = List.filled_by(events, i => items.size + i)
+    items.push(:event(samples.bounds(edit rng)))
+    for _ in 1..events { items.push(:event(exactly(edit rng))) }
+    items.push(:several(rng.between(1, events), group))
+    items.push(:opposite(group[0] + rng.below(events + 1)))
+    kinds = events + rng.between(1, 2)
+    for _ in 0..[1, 3, 100, 100][rng.below(4)] { members.push(group[0] + rng.below(kinds)) }
+  }
+
+  rng.shuffle(edit members)
+  items + [:several(rng.between(1, members.size), members)]
+}
+
+// The workspace is the smallest that will do, so a wide tally has to be blended in batches.
+test "members that fall into separate groups get the same answers" (seed: u64) {
+  set_time_limit(120s)
+
+  var rng = random.new(seed)
+  items = random_groups(edit rng)
+  var workspace = describe(items).workspace()
+  expect_answers(items, edit workspace)
 }
 
 fn route_counts(items: [Item], asked: Int) -> List<Int> {
