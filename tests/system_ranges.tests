@@ -1,0 +1,108 @@
+// Ranges that are reached through both an odd and an even number of complements.
+import ../exact
+import ../probability { Bounds, System, parse, ratio, safest }
+
+fn ask(system: System, name: Str) -> Bounds {
+  var workspace = system.workspace()
+  system.chance_of(name, edit workspace)
+}
+
+fn range(least: Str, most: Str) -> Bounds { parse(least).spanning(parse(most)) }
+
+// Declares events in one of their orders, which are numbered up to the factorial of their count.
+fn declared_in(order: Int, take events: List<(Text, Bounds)>) -> System {
+  var system = System(), left = order
+  while not events.is_empty() {
+    count = events.size
+    (name, chance) = events.remove(left % count)
+    system.add_event(name, chance)
+    left /= count
+  }
+
+  system
+}
+
+fn floods(order: Int, y: Str) -> Bounds {
+  var dam =
+    declared_in(order, [("large", range("0.1", "0.9")), ("x", parse("1e-6")), ("y", parse(y))])
+  dam.add_complement("small", "large")
+  dam.add_all("large and x", ["large", "x"])
+  dam.add_all("small and y", ["small", "y"])
+  dam.add_all("x and y", ["x", "y"])
+  ways: List<Text> = ["large and x", "small and y", "x and y"]
+  dam.add_any("fails", each(ways, ways.reversed()))
+  ask(dam, "fails")
+}
+
+test "a risk that's the same wherever a range lies is one number, in any order" {
+  risk = floods(each(0..6), y: "1e-6")
+  exact.expect_tight(risk, exact.decimal("1", 6), exact.decimal("1", 6), bits: 50)
+  expect safest([parse("1.5e-6"), risk], of: :failing) == 1
+}
+
+test "a risk that depends on a range has its least and greatest values, in any order" {
+  risk = floods(each(0..6), y: "2e-6")
+  exact.expect_tight(risk, exact.decimal("11", 7), exact.decimal("19", 7), bits: 50)
+}
+
+fn add_exactly_one(edit system: System, name: Str, first: Str, second: Str) {
+  system.add_complement("not {first}", first)
+  system.add_complement("not {second}", second)
+  system.add_all("only {first}", [first, "not {second}"])
+  system.add_all("only {second}", [second, "not {first}"])
+  system.add_any(name, ["only {first}", "only {second}"])
+}
+
+fn four_ranges() -> List<(Text, Bounds)> {
+  [
+    ("a", range("0.1", "0.9")),
+    ("b", range("0.4", "0.7")),
+    ("c", range("0.2", "0.3")),
+    ("d", range("0.1", "0.25")),
+  ]
+}
+
+test "four ranges give the least and greatest answers, in any order" {
+  var dam = declared_in(each(0..120), four_ranges() + [("x", parse("1e-6"))])
+  add_exactly_one(edit dam, "u", "a", "b")
+  add_exactly_one(edit dam, "v", "c", "d")
+  add_exactly_one(edit dam, "w", "u", "v")
+  dam.add_all("fails", ["w", "x"])
+  exact.expect_tight(
+    ask(dam, "fails"),
+    exact.decimal("4232", 10),
+    exact.decimal("5768", 10),
+    bits: 50,
+  )
+}
+
+// The chance that an odd number of these events happen.
+fn odd_number_of(events: List<(Text, Bounds)>) -> Bounds {
+  var system = declared_in(0, events)
+  system.add_any("odd 0", [])
+  for i, (name, _) in events { add_exactly_one(edit system, "odd {i + 1}", "odd {i}", name) }
+
+  // This part never happens, but it keeps the others from being self-contained.
+  system.add_all("never", events.map(((name, _)) => name) + ["odd 0"])
+  system.add_any("odd", ["odd {events.size}", "never"])
+  ask(system, "odd")
+}
+
+// The last two roundings are wider than the narrow range, as a share of their own size.
+test "a chance that's only rounded doesn't use up one of the four" {
+  (rounded, factor) = each(
+    (ratio(1, 3), exact.ratio(1, 81)),
+    (ratio(1, 2).at_least_once_in(1_000_000), exact.ratio(1, 1)),
+    (parse("1e-1000000000000000"), exact.ratio(1, 1)),
+    (ratio(1, 2).every_time_in(1 << 62), exact.ratio(1, 1)),
+  )
+
+  var events = List.filled_by(4, i => ("rounded {i}", rounded)) + four_ranges()
+  events[7] = ("narrow", range("0.3", "0.3000001"))
+  if each(false, true) { events.reverse() }
+
+  // It's a half, less half the product of each 1 - 2p. For the ranges that's up to 0.0768 either
+  // way.
+  most = exact.ratio(1, 2).plus(exact.decimal("384", 4).times(factor))
+  exact.expect_tight(odd_number_of(events), most.complement(), most, bits: 50)
+}
