@@ -2,7 +2,7 @@
 import big { Nat }
 import random { Rng }
 import ../exact { Exact }
-import ../probability { Bounds, System, Workspace, ratio }
+import ../probability { Bounds, Probability, System, Workspace, ratio }
 import ../samples
 
 // A system is a list of these. A member is a position in the list, which is also its name.
@@ -139,23 +139,28 @@ fn difference(larger: Exact, smaller: Exact) -> Exact {
   larger.complement().plus(smaller).complement()
 }
 
-// Adds up the ranges of the events that are reached through both kinds of route.
-fn allowed_widening(items: [Item], asked: Int) -> Exact {
-  var total = exact.ratio(0, 1)
+// Returns the widths of the ranges that are reached through both kinds of route.
+fn two_way_widths(items: [Item], asked: Int) -> List<Exact> {
+  var widths = List<Exact>()
   for id, (even, odd) in routes_from(items, asked) {
     if even > 0 and odd > 0 and items[id] is :event(chance) and chance.lower != chance.upper {
-      total = total.plus(difference(exact.of(chance.upper), exact.of(chance.lower)))
+      widths.push(difference(exact.of(chance.upper), exact.of(chance.lower)))
     }
   }
 
-  total
+  widths
 }
 
-// Expects a bound to be within `widening` of the truth, apart from rounding.
-fn expect_near(bound: Exact, truth: Exact, widening: Exact) {
+// Expects a bound to be the truth, apart from rounding and what those ranges may add.
+fn expect_near(bound: Probability, truth: Exact, widths: [Exact]) {
   smaller_side = exact.extremes([truth, truth.complement()]).0
-  margin = widening.plus(smaller_side.times(exact.binary(1, -54)))
-  expect bound.is_at_most(truth.plus(margin)) and truth.is_at_most(bound.plus(margin))
+  var margin = smaller_side.times(exact.binary(1, -54))
+  for width in widths { margin = margin.plus(width) }
+  expect exact.of(bound).is_at_most(truth.plus(margin))
+  expect truth.is_at_most(exact.of(bound).plus(margin))
+
+  // 44 bits are 13 digits.
+  if widths.size <= 4 { expect truth.agrees_with(bound, bits: 44) }
 }
 
 fn expect_answers(items: [Item], edit workspace: Workspace) {
@@ -168,9 +173,9 @@ fn expect_answers(items: [Item], edit workspace: Workspace) {
     expect answer.is_impossible() == most.equals(exact.ratio(0, 1))
     expect answer.is_certain() == least.equals(exact.ratio(1, 1))
 
-    widening = allowed_widening(items, id)
-    expect_near(exact.of(answer.lower), least, widening)
-    expect_near(exact.of(answer.upper), most, widening)
+    widths = two_way_widths(items, id)
+    expect_near(answer.lower, least, widths)
+    expect_near(answer.upper, most, widths)
   }
 }
 
@@ -182,6 +187,33 @@ test "every answer is the least and greatest chance that the events allow" (seed
   for max_events in [2, 4, 7] {
     expect_answers(random_items(edit rng, max_events, max_ranges: 3), edit workspace)
   }
+}
+
+// Most events are ranges, and most members have a complement that's as likely to be used.
+fn random_two_way_items(edit rng: Rng) -> List<Item> {
+  var items = List<Item>()
+  for _ in 0..rng.between(3, 6) {
+    ends = List.filled_by(2, _ => ratio(rng.between(0, 16), 16))
+    items.push(
+      :event(if rng.chance(0.8) { ends[0].spanning(ends[1]) } else { samples.bounds(edit rng) })
+    )
+    items.push(:opposite(items.size - 1))
+  }
+
+  for _ in 0..8 {
+    members = List.filled_by(rng.between(2, 5), _ => rng.below(items.size))
+    items.push(:several(rng.between(1, members.size), members))
+    items.push(:opposite(items.size - 1))
+  }
+
+  items
+}
+
+test "up to four ranges that are used both ways don't widen an answer" (seed: u64) {
+  set_time_limit(120s)
+
+  var rng = random.new(seed), workspace = Workspace(200)
+  expect_answers(random_two_way_items(edit rng), edit workspace)
 }
 
 // Returns a few groups of events and parts, and then a part that lists many of them in any order.
