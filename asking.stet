@@ -66,7 +66,7 @@ pub fn System.chance_of(self, name: Str, edit workspace: Workspace) -> Bounds fa
     if not workspace.reach.visits[id].is_self_contained { continue }
     workspace.plan.chances[id] = match @nodes[id].rule {
       :event(chance) => chance
-      else => workspace.plan.chance_of_part(self, workspace.reach, id)
+      else => workspace.plan.extremes_of_part(self, workspace.reach, id)
     }
   }
 

@@ -102,8 +102,11 @@ fn Plan.chance_of_part(edit self, system: System, reach: Reach, id: Size) -> Bou
       @link_node(system, inner, is_top: false)
     }
 
-    if reach.visits[inner].role is :shared {
-      (link, bit) = (@links[inner], @shared_count)
+    // One that's sure, as a held range is, has no second case to try.
+    link = @links[inner]
+    if reach.visits[inner].role is :shared
+        and not (link.source is :nothing and link.if_so.is_sure()) {
+      bit = @shared_count
       @shared[bit] = Shared { link, depends_on: @depends_on(link) | only(bit), work: 0.0 }
       @shared_count += 1
       @links[inner] = Link.to(:shared(bit))

@@ -161,6 +161,12 @@ internal inline fn Probability.of(chance: Magnitude) -> Probability {
 
 internal fn Probability.tail(self) -> Magnitude { Magnitude(exponent_in(@head), @fraction) }
 
+// Numbers the probabilities in order, with a half as 0. Each exponent has 2^63 of them.
+internal fn Probability.steps_from_half(self) -> i128 {
+  below_half = (1 - i128(exponent_in(@head))) * i128(top_bit) - i128(@fraction)
+  if @is_likely() { below_half } else { -below_half }
+}
+
 // Returns the chance itself. Near 1 that loses the tail's digits, so it's only fit to be a factor
 // or a term in a sum, and mustn't be subtracted from anything.
 internal inline fn Probability.chance(self, direction: Direction) -> Magnitude {

@@ -17,6 +17,7 @@ part asking
 part reach
 part plan
 part groups
+part ranges
 part proofs/blending
 part proofs/several
 part proofs/digits

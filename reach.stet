@@ -11,10 +11,15 @@ type Role =
   | shared   // It's used more than once, so it's supposed to happen, and then not to.
   | decided  // The shared nodes leave nothing about it to chance, so it can be used freely.
 
+// Whether the self-contained part that a node is in reaches it through an even number of
+// complements, and through an odd number.
+type Ways { even: Bool = false, odd: Bool = false }
+
 // What's known of a node that the question reaches. The walk's time is how many nodes it has
 // finished, so the time at which it finishes one is that node's position.
 type Visit {
   role: Role = :used_once,
+  ways: Ways = Ways {},
   walked: Size = 0,  // How many of its members the walk has come to.
   started: Size = 0,
   finished: Size = 0,
@@ -54,6 +59,7 @@ fn Reach.size(self) -> Size { @ids.size }
 fn Reach.find(edit self, system: System, asked: Size) {
   @walk(system, asked)
   @cut_into_parts(system)
+  @find_ways(system)
 }
 
 // Goes depth first, in a loop since a chain of parts can be deeper than the stack.
@@ -127,6 +133,19 @@ fn Reach.cut_into_parts(edit self, system: System) {
     @visits[id] = visit
     @path[waiting] = id
     waiting += 1
+  }
+}
+
+// A part is still after its members in `ids`, so going backward passes each one's ways down.
+fn Reach.find_ways(edit self, system: System) {
+  for position in reverse 0..@count {
+    id = @ids[position]
+    var ways = if @visits[id].is_self_contained { Ways { even: true } } else { @visits[id].ways }
+    if system.nodes[id].rule is :complement { ways = Ways { even: ways.odd, odd: ways.even } }
+    for member in system.members_of(id) {
+      known = @visits[member].ways
+      @visits[member].ways = Ways { even: known.even or ways.even, odd: known.odd or ways.odd }
+    }
   }
 }
 
