@@ -62,15 +62,16 @@ pub fn System.chance_of(self, name: Str, edit workspace: Workspace) -> Bounds fa
   most_shared = workspace.reach.most_shared()
   if most_shared > max_shared { fail :too_many_shared(most_shared) }
 
-  for id in workspace.reach.ids[..workspace.reach.count] {
+  for id in workspace.reach.parts[..workspace.reach.part_count] {
     if not workspace.reach.visits[id].is_self_contained { continue }
-    workspace.plan.chances[id] = match @nodes[id].rule {
-      :event(chance) => chance
-      else => workspace.plan.extremes_of_part(self, workspace.reach, id)
+    workspace.plan.chances[id] = if workspace.reach.inside(id).is_empty() {
+      workspace.plan.combine_independent(self, id)
+    } else {
+      workspace.plan.extremes_of_part(self, workspace.reach, id)
     }
   }
 
-  workspace.plan.chances[asked]
+  workspace.plan.known_chance(self, asked)
 }
 
 fn System.workspace_size(self, asked: Size) -> Size {

@@ -93,6 +93,31 @@ fn Plan.new(size: Size) -> Plan {
 
 fn Plan.size(self) -> Size { @links.size }
 
+// The chance of an event, or of a self-contained part that's been worked out.
+inline fn Plan.known_chance(self, system: System, id: Size) -> Bounds {
+  if system.nodes[id].rule is :event(chance) { chance } else { @chances[id] }
+}
+
+// Works out a part whose members are independent, which takes no plan.
+fn Plan.combine_independent(edit self, system: System, id: Size) -> Bounds {
+  members = system.members_of(id)
+  match system.nodes[id].rule {
+    :event(chance) => chance
+    :complement => @known_chance(system, members[0]).complement()
+    :at_least(0) => certain()
+    :at_least(needed) if needed > members.size => impossible()
+    :at_least(needed) => {
+      @reached[..needed].fill(impossible())
+      for at, member in members {
+        chance = @known_chance(system, member)
+        count_member(edit @reached[..needed], chance, at, members.size - needed)
+      }
+
+      @reached[needed - 1]
+    }
+  }
+}
+
 fn Plan.chance_of_part(edit self, system: System, reach: Reach, id: Size) -> Bounds {
   (@step_count, @shared_count) = (0, 0)
   for inner in reach.inside(id) {

@@ -19,6 +19,7 @@ type Held { ids: [Size; max_held], chances: [Bounds; max_held], count: Size }
 // Works out a self-contained part. Its chance is linear in each range's, so it's least and greatest
 // where each of them is at one of its ends.
 fn Plan.extremes_of_part(edit self, system: System, reach: Reach, id: Size) -> Bounds {
+  for inner in reach.inside(id) { @chances[inner] = @known_chance(system, inner) }
   held = @widest_ranges(reach, id)
   if held.count == 0 { return @chance_of_part(system, reach, id) }
 

@@ -28,124 +28,154 @@ type Visit {
   first_met: Size = 0,
   last_met: Size = 0,
 
-  // If it's self-contained, `ids[first..end]` are the nodes inside it. A self-contained part
-  // further down is among those, but the nodes inside that one aren't.
   is_self_contained: Bool = false,
+  is_placed: Bool = false,  // Whether it's been put among the nodes inside some part.
+
+  // If it's self-contained, `ids[first..end]` are the nodes inside it, each after its members. A
+  // self-contained part further down is among those, but the nodes inside that one aren't. None are
+  // listed if its members are independent, which is the usual case.
   first: Size = 0,
   end: Size = 0,
 }
 
 // Each list is as long as the workspace's size. Clearing one would take as long as the system is
-// large, so they hold whatever earlier questions left, and a visit is reset when it's first
-// reached.
+// large, so they hold whatever earlier questions left, and a visit is reset when it's first met.
 type Reach {
-  ids: List<Size>,  // The first `count` are the nodes that are reached, each after its members.
-  count: Size,
   visits: List<Visit>,  // For each node.
-  path: List<Size>,     // A stack of the nodes that are being worked on.
+  parts: List<Size>,    // The parts that are reached, each after its members.
+  part_count: Size,
+
+  // The walk lists here the nodes that it has finished. Then they give way to each part's inside.
+  ids: List<Size>,
+  id_count: Size,
+
+  // A stack of the parts that the walk is in, and then of the nodes that wait for their part.
+  stack: List<Size>,
+  depth: Size,
 }
 
 fn Reach.new(size: Size) -> Reach {
   Reach {
-    ids: List.filled(size, 0),
-    count: 0,
     visits: List.filled(size, Visit {}),
-    path: List.filled(size, 0),
+    parts: List.filled(size, 0),
+    part_count: 0,
+    ids: List.filled(size, 0),
+    id_count: 0,
+    stack: List.filled(size, 0),
+    depth: 0,
   }
 }
 
-fn Reach.size(self) -> Size { @ids.size }
+fn Reach.size(self) -> Size { @visits.size }
 
 fn Reach.find(edit self, system: System, asked: Size) {
   @walk(system, asked)
-  @cut_into_parts(system)
-  @find_ways(system)
+  (@id_count, @depth) = (0, 0)
+  for at in 0..@part_count { @sort_out(system, @parts[at]) }
 }
 
 // Goes depth first, in a loop since a chain of parts can be deeper than the stack.
 fn Reach.walk(edit self, system: System, asked: Size) {
-  @count = 0
-  @visits[asked] = Visit {}
-  @path[0] = asked
-  var depth = 1
-  while depth > 0 {
-    id = @path[depth - 1]
+  (@part_count, @id_count, @depth) = (0, 0, 0)
+  @meet(system, asked)
+  while @depth > 0 {
+    id = @stack[@depth - 1]
     members = system.members_of(id)
-    if @visits[id].walked >= members.size {
-      @visits[id].finished = @count
-      @ids[@count] = id
-      @count += 1
-      depth -= 1
-      continue
-    }
-
-    member = members[@visits[id].walked]
-    @visits[id].walked += 1
-    if @has_finished(member) {
-      @visits[member].role = :shared
-      @visits[member].last_met = @count
+    walked = @visits[id].walked
+    if walked < members.size {
+      @visits[id].walked = walked + 1
+      @meet(system, members[walked])
     } else {
-      @visits[member] = Visit { started: @count }
-      @path[depth] = member
-      depth += 1
+      @depth -= 1
+      @finish(id)
+      @parts[@part_count] = id
+      @part_count += 1
     }
   }
+}
+
+inline fn Reach.meet(edit self, system: System, id: Size) {
+  now = @id_count
+  if @has_finished(id) {
+    if @visits[id].role is :used_once { @visits[id].role = :shared }
+    @visits[id].last_met = now
+  } else if system.nodes[id].rule is :event(chance) {
+    role: Role = if chance.is_sure() { :decided } else { :used_once }
+    @visits[id] = Visit { role, first_met: now, is_self_contained: true }
+    @finish(id)
+  } else {
+    @visits[id] = Visit { started: now, first_met: now }
+    @stack[@depth] = id
+    @depth += 1
+  }
+}
+
+inline fn Reach.finish(edit self, id: Size) {
+  @visits[id].finished = @id_count
+  @ids[@id_count] = id
+  @id_count += 1
 }
 
 // An earlier question's position can't pass for this one's, since `ids` has to agree with it.
 fn Reach.has_finished(self, id: Size) -> Bool {
   position = @visits[id].finished
-  position < @count and @ids[position] == id
+  position < @id_count and @ids[position] == id
 }
 
-// Reorders `ids` so that the nodes inside each self-contained part are side by side. They wait in
-// `path` until their part comes.
-fn Reach.cut_into_parts(edit self, system: System) {
-  var placed = 0, waiting = 0
-  for position in 0..@count {
-    id = @ids[position]
-    var visit = @visits[id], last_met_beneath = 0
-    var is_decided = if system.nodes[id].rule is :event(chance) { chance.is_sure() } else { true }
-    visit.first_met = position
-    for member in system.members_of(id) {
-      visit.first_met = min(visit.first_met, @visits[member].first_met)
-      last_met_beneath = max(last_met_beneath, @visits[member].last_met)
-      if @visits[member].role is :used_once { is_decided = false }
-    }
+// Finds what a part is to the question, once that's known of its members.
+fn Reach.sort_out(edit self, system: System, id: Size) {
+  var visit = @visits[id], last_met_beneath = 0, is_decided = true, are_independent = true
+  for member in system.members_of(id) {
+    beneath = @visits[member]
+    visit.first_met = min(visit.first_met, beneath.first_met)
+    last_met_beneath = max(last_met_beneath, beneath.last_met)
+    if beneath.role is :used_once { is_decided = false }
+    if beneath.role is :shared or not beneath.is_self_contained { are_independent = false }
+  }
 
-    visit.last_met = max(visit.last_met, last_met_beneath)
-    visit.is_self_contained = visit.started <= visit.first_met and last_met_beneath <= position
-    if visit.is_self_contained {
-      var bottom = waiting
-      while bottom > 0 and @visits[@path[bottom - 1]].finished >= visit.started {
-        bottom -= 1
+  visit.last_met = max(visit.last_met, last_met_beneath)
+  visit.is_self_contained = visit.started <= visit.first_met and last_met_beneath <= visit.finished
+  @visits[id] = visit
+  if not (visit.is_self_contained and are_independent) {
+    for member in system.members_of(id) { @place(member) }
+    if visit.is_self_contained { @close(system, id) } else { @place(id) }
+  }
 
-        // What's shared inside a self-contained part isn't decided for the part above.
-        if @visits[@path[bottom]].role is :shared { is_decided = false }
-      }
+  // What's shared inside a self-contained part isn't decided for the part above.
+  if is_decided and @shared_count(id) == 0 { @visits[id].role = :decided }
+}
 
-      (visit.first, visit.end) = (placed, placed + waiting - bottom)
-      @ids[visit.first..visit.end].copy_from(@path[bottom..waiting])
-      (placed, waiting) = (visit.end, bottom)
-    }
+// Has a node wait for the self-contained part that it's inside.
+fn Reach.place(edit self, id: Size) {
+  if @visits[id].is_placed { return }
+  @visits[id].is_placed = true
+  @stack[@depth] = id
+  @depth += 1
+}
 
-    if is_decided { visit.role = :decided }
-    @visits[id] = visit
-    @path[waiting] = id
-    waiting += 1
+// Gives a self-contained part the nodes that have been waiting for it, and finds their ways.
+fn Reach.close(edit self, system: System, id: Size) {
+  var bottom = @depth
+  while bottom > 0 and @visits[@stack[bottom - 1]].finished >= @visits[id].started { bottom -= 1 }
+
+  (first, end) = (@id_count, @id_count + @depth - bottom)
+  @ids[first..end].copy_from(@stack[bottom..@depth])
+  (@visits[id].first, @visits[id].end) = (first, end)
+  (@id_count, @depth) = (end, bottom)
+
+  @pass_down(system, id, Ways { even: true })
+  for at in reverse first..end {
+    inner = @ids[at]
+    if not @visits[inner].is_self_contained { @pass_down(system, inner, @visits[inner].ways) }
   }
 }
 
-// A part is still after its members in `ids`, so going backward passes each one's ways down.
-fn Reach.find_ways(edit self, system: System) {
-  for position in reverse 0..@count {
-    id = @ids[position]
-    var ways = if @visits[id].is_self_contained { Ways { even: true } } else { @visits[id].ways }
-    if system.nodes[id].rule is :complement { ways = Ways { even: ways.odd, odd: ways.even } }
-    for member in system.members_of(id) {
-      known = @visits[member].ways
-      @visits[member].ways = Ways { even: known.even or ways.even, odd: known.odd or ways.odd }
-    }
+fn Reach.pass_down(edit self, system: System, id: Size, ways: Ways) {
+  is_complement = system.nodes[id].rule is :complement
+  (even, odd) = if is_complement { (ways.odd, ways.even) } else { (ways.even, ways.odd) }
+  for member in system.members_of(id) {
+    known = @visits[member].ways
+    @visits[member].ways = Ways { even: known.even or even, odd: known.odd or odd }
   }
 }
 
@@ -160,7 +190,7 @@ fn Reach.shared_count(self, id: Size) -> Size {
 // The most shared nodes that are inside any one self-contained part.
 fn Reach.most_shared(self) -> Size {
   var most = 0
-  for id in @ids[..@count] { most = max(most, @shared_count(id)) }
+  for id in @parts[..@part_count] { most = max(most, @shared_count(id)) }
   most
 }
 
