@@ -118,27 +118,48 @@ fn Plan.combine_independent(edit self, system: System, id: Size) -> Bounds {
   }
 }
 
+// Works out a self-contained part, once `chances` has those of the ones inside it.
 fn Plan.chance_of_part(edit self, system: System, reach: Reach, id: Size) -> Bounds {
   (@step_count, @shared_count) = (0, 0)
   for inner in reach.inside(id) {
-    @links[inner] = if reach.visits[inner].is_self_contained {
+    visit = reach.visits[inner]
+    link = if visit.is_self_contained {
       Link.fixed(@chances[inner])
     } else {
       @link_node(system, inner, is_top: false)
     }
 
-    // One that's sure, as a held range is, has no second case to try.
-    link = @links[inner]
-    if reach.visits[inner].role is :shared
-        and not (link.source is :nothing and link.if_so.is_sure()) {
-      bit = @shared_count
-      @shared[bit] = Shared { link, depends_on: @depends_on(link) | only(bit), work: 0.0 }
-      @shared_count += 1
-      @links[inner] = Link.to(:shared(bit))
+    // A shared node that's sure, as a held range is, has no second case to try.
+    is_sure = link.source is :nothing and link.if_so.is_sure()
+    @links[inner] = if visit.role is :shared and not is_sure {
+      @share(link, visit.ways)
+    } else {
+      link
     }
   }
 
   @link_node(system, id, is_top: true).if_so
+}
+
+// Gives a shared node a bit, and returns the link for its users.
+fn Plan.share(edit self, link: Link, ways: Ways) -> Link {
+  bit = @shared_count
+  @shared[bit] = Shared { link, depends_on: @depends_on(link) | only(bit), work: 0.0 }
+  @shared_count += 1
+
+  // A range that wasn't held may take a different end for each combination of the bits that change
+  // less often. So it widens the bounds least if it's the one that changes least.
+  if ways.are_both() and (link.if_so.is_range() or link.if_not.is_range()) {
+    @add_work(@shared[bit].depends_on, F64.infinity())
+  }
+
+  Link.to(:shared(bit))
+}
+
+fn Plan.add_work(edit self, bits: Bits, work: F64) {
+  for bit in 0..@shared_count {
+    if has_bit(bits, bit) { @shared[bit].work += work }
+  }
 }
 
 // The top node is the self-contained part itself. Its link has no source, since nothing else uses
@@ -195,11 +216,7 @@ fn Plan.link_part(edit self, needed: Count, members: [Size], first: Size, is_top
     return Link { source, if_so, if_not: @finish(step, :supposing(false)) }
   }
 
-  work = F64(members.size - counted) * F64(min(needed, step.spare() + 1))
-  for bit in 0..@shared_count {
-    if has_bit(depends_on, bit) { @shared[bit].work += work }
-  }
-
+  @add_work(depends_on, F64(members.size - counted) * F64(min(needed, step.spare() + 1)))
   @steps[@step_count] = step
   @step_count += 1
   Link.to(:step(@step_count - 1))

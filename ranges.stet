@@ -60,8 +60,9 @@ fn Plan.widest_ranges(self, reach: Reach, id: Size) -> Held {
   var held = Held { ids: [0; max_held], chances: [impossible(); max_held], count: 0 }
   for inner in reach.inside(id) {
     visit = reach.visits[inner]
-    if not (visit.is_self_contained and visit.ways.even and visit.ways.odd) { continue }
-    if @chances[inner].width() > negligible_width { held.offer(inner, @chances[inner]) }
+    if visit.is_self_contained and visit.ways.are_both() and @chances[inner].is_range() {
+      held.offer(inner, @chances[inner])
+    }
   }
 
   held
@@ -78,6 +79,8 @@ fn Held.offer(edit self, id: Size, chance: Bounds) {
   if at < max_held { (@ids[at], @chances[at]) = (id, chance) }
   @count = min(@count + 1, max_held)
 }
+
+fn Bounds.is_range(self) -> Bool { @width() > negligible_width }
 
 // How many steps it is from the lower bound to the upper, where a step is to the next probability.
 fn Bounds.width(self) -> i128 { @upper.steps_from_half() - @lower.steps_from_half() }

@@ -15,6 +15,8 @@ type Role =
 // complements, and through an odd number.
 type Ways { even: Bool = false, odd: Bool = false }
 
+fn Ways.are_both(self) -> Bool { @even and @odd }
+
 // What's known of a node that the question reaches. The walk's time is how many nodes it has
 // finished, so the time at which it finishes one is that node's position.
 type Visit {

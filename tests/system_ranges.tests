@@ -106,3 +106,18 @@ test "a chance that's only rounded doesn't use up one of the four" {
   most = exact.ratio(1, 2).plus(exact.decimal("384", 4).times(factor))
   exact.expect_tight(odd_number_of(events), most.complement(), most, bits: 50)
 }
+
+// The dam fails on x if all five ranges happen, and on y if not, so none of them matters.
+test "a fifth range isn't given a different chance for each outcome of the other events" {
+  ranges = List.filled_by(5, i => ("range {i}", range("0.1", "0.9")))
+  names = ranges.map(((name, _)) => name)
+  var dam = declared_in(0, ranges + [("x", parse("1e-6")), ("y", parse("1e-6"))])
+  for name in names { dam.add_complement("not {name}", name) }
+  dam.add_any("some don't", names.map(name => "not {name}"))
+  dam.add_all("all and x", names + ["x"])
+  dam.add_all("not all and y", ["some don't", "y"])
+  dam.add_all("x and y", ["x", "y"])
+  ways: List<Text> = ["all and x", "not all and y", "x and y"]
+  dam.add_any("fails", each(ways, ways.reversed()))
+  exact.expect_tight(ask(dam, "fails"), exact.decimal("1", 6), exact.decimal("1", 6), bits: 50)
+}
