@@ -80,10 +80,15 @@ fn System.workspace_size(self, asked: Size) -> Size {
   max(asked + 1, @nodes[asked].end)
 }
 
+// Whether a node is declared, and a workspace of this size is enough for it.
+spec fn System.fits(self, id: Int, size: Int) -> Bool {
+  0 <= id < @nodes.size and id < size and @nodes[id].end <= size
+}
+
 fn System.members_of(self, id: Size) -> [Size] {
   proved require id < @nodes.size
 
-  claim every member in result { member < id }
+  claim every member in result { member < id and @nodes[member].end <= @nodes[id].end }
 
   @members[@nodes[id].first..@nodes[id].end]
 }

@@ -7,6 +7,11 @@ part of probability
 
 // Returns the chance of the step that everything else in the plan is beneath.
 fn Plan.count_groups(edit self, whole: Step) -> Bounds {
+  proved require whole.end <= @size()
+
+  claim @size() == (old self).size()
+  claim never panics
+
   groups = @groups_of(whole)
   var step = whole
 
@@ -16,6 +21,7 @@ fn Plan.count_groups(edit self, whole: Step) -> Bounds {
       group = groups[bit]
       if group.trailing_zeros() != bit or group.count_ones() != group_size { continue }
 
+      prove has_bit(group, bit) by bits
       counted = @gather(step, group)
       @count_group(step, counted, group)
       step = Step { ..step, counted }
@@ -27,6 +33,8 @@ fn Plan.count_groups(edit self, whole: Step) -> Bounds {
 
 // For each shared node, returns those of its group. That's none if no member depends on it.
 fn Plan.groups_of(self, step: Step) -> [Bits; max_shared] {
+  proved require step.end <= @size()
+
   var groups: [Bits; max_shared] = [0; max_shared]
   for member in @uncounted[step.first + step.counted..step.end] {
     var joined = @depends_on(@links[member])
@@ -44,6 +52,12 @@ fn Plan.groups_of(self, step: Step) -> [Bits; max_shared] {
 
 // Makes this group's members the next to be counted, and returns the count once they have been.
 fn Plan.gather(edit self, step: Step, group: Bits) -> Size {
+  proved require step.end <= @size()
+
+  claim step.counted <= result <= step.end - step.first
+  claim @size() == (old self).size()
+  claim never panics
+
   var next = step.first + step.counted
   for at in step.first + step.counted..step.end {
     if (@depends_on(@links[@uncounted[at]]) & group) == 0 { continue }
@@ -56,6 +70,12 @@ fn Plan.gather(edit self, step: Step, group: Bits) -> Size {
 
 // Brings a step's tally up to its first `counted` members, the new ones of which are one group.
 fn Plan.count_group(edit self, step: Step, counted: Size, group: Bits) {
+  proved require step.end <= @size(), step.counted <= counted <= step.end - step.first
+  proved require any bit in 0..@shared_count { has_bit(group, bit) }
+
+  claim @size() == (old self).size()
+  claim never panics
+
   (order, bit_count) = @by_work(group)
   lowest = max(counted - step.spare() - 1, 0)
 
@@ -76,6 +96,11 @@ fn Plan.count_group(edit self, step: Step, counted: Size, group: Bits) {
 // the least work. Each has to come before those that its chance depends on. It does, since they
 // have all of its work, and a tie goes to the higher bit.
 fn Plan.by_work(self, group: Bits) -> ([Bit; max_shared], Size) {
+  claim result.1 <= max_shared
+  claim every bit in 0..@shared_count {
+    if has_bit(group, bit) { result.1 > 0 }
+  }
+
   var order: [Bit; max_shared] = [0; max_shared], count = 0
   for bit in 0..@shared_count {
     if not has_bit(group, bit) { continue }
@@ -96,6 +121,12 @@ fn Plan.by_work(self, group: Bits) -> ([Bit; max_shared], Size) {
 // Counts the members that a step has left in each combination of these bits, and leaves the blend
 // of those tallies in `reached[lowest..step.needed]`.
 fn Plan.blend_combinations(edit self, step: Step, lowest: Size, order: [Bit]) {
+  proved require step.end <= @size(), lowest < step.needed, order.size <= max_shared
+  proved require order.size * (step.needed - lowest) <= @waiting.size
+
+  claim @size() == (old self).size()
+  claim never panics
+
   width = step.needed - lowest
   var combination: Bits = 0, changed = step.depends_on
   for _ in 0..1 << order.size {

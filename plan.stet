@@ -53,7 +53,8 @@ type Plan {
 }
   claim @steps.size == @links.size and @uncounted.size == @links.size
   claim @tallies.size == @links.size and @reached.size == @links.size
-  claim @step_count <= @links.size
+  claim @chances.size == @links.size and @waiting.size == @links.size + max_shared
+  claim @step_count <= @links.size and @shared_count <= max_shared
   claim every link in @links { link.source.fits(@links.size) }
   claim every node in @shared { node.link.source.fits(@links.size) }
   claim every step in @steps { step.end <= @links.size }
@@ -95,11 +96,18 @@ fn Plan.size(self) -> Size { @links.size }
 
 // The chance of an event, or of a self-contained part that's been worked out.
 inline fn Plan.known_chance(self, system: System, id: Size) -> Bounds {
+  proved require system.fits(id, @size())
+
   if system.nodes[id].rule is :event(chance) { chance } else { @chances[id] }
 }
 
 // Works out a part whose members are independent, which takes no plan.
 fn Plan.combine_independent(edit self, system: System, id: Size) -> Bounds {
+  proved require system.fits(id, @size())
+
+  claim @size() == (old self).size()
+  claim never panics
+
   members = system.members_of(id)
   match system.nodes[id].rule {
     :event(chance) => chance
@@ -118,10 +126,26 @@ fn Plan.combine_independent(edit self, system: System, id: Size) -> Bounds {
   }
 }
 
+spec fn Reach.can_plan(self, system: System, id: Int) -> Bool {
+  system.fits(id, @size())
+    and (every inner in @inside(id) { system.fits(inner, @size()) })
+    and @shared_count(id) <= max_shared
+}
+
 // Works out a self-contained part, once `chances` has those of the ones inside it.
 fn Plan.chance_of_part(edit self, system: System, reach: Reach, id: Size) -> Bounds {
+  proved require reach.size() == @size(), reach.can_plan(system, id)
+
+  claim @size() == (old self).size()
+  claim never panics
+
   (@step_count, @shared_count) = (0, 0)
-  for inner in reach.inside(id) {
+  inside = reach.inside(id)
+  for at, inner in inside {
+    invariant @size() == (old self).size() and @step_count <= at
+    invariant @shared_count + inside[at..].count(later => reach.visits[later].role is :shared)
+      <= max_shared
+
     visit = reach.visits[inner]
     link = if visit.is_self_contained {
       Link.fixed(@chances[inner])
@@ -143,6 +167,8 @@ fn Plan.chance_of_part(edit self, system: System, reach: Reach, id: Size) -> Bou
 
 // Gives a shared node a bit, and returns the link for its users.
 fn Plan.share(edit self, link: Link, ways: Ways) -> Link {
+  proved require link.source.fits(@size()), @shared_count < max_shared
+
   bit = @shared_count
   @shared[bit] = Shared { link, depends_on: @depends_on(link) | only(bit), work: 0.0 }
   @shared_count += 1
@@ -157,6 +183,8 @@ fn Plan.share(edit self, link: Link, ways: Ways) -> Link {
 }
 
 fn Plan.add_work(edit self, bits: Bits, work: F64) {
+  claim @size() == (old self).size()
+
   for bit in 0..@shared_count {
     if has_bit(bits, bit) { @shared[bit].work += work }
   }
@@ -165,6 +193,12 @@ fn Plan.add_work(edit self, bits: Bits, work: F64) {
 // The top node is the self-contained part itself. Its link has no source, since nothing else uses
 // the shared nodes.
 fn Plan.link_node(edit self, system: System, id: Size, is_top: Bool) -> Link {
+  proved require system.fits(id, @size()), is_top or @step_count < @size()
+
+  claim @size() == (old self).size() and @step_count <= old @step_count + 1
+  claim @shared_count == old @shared_count and result.source.fits(@size())
+  claim never panics
+
   match system.nodes[id].rule {
     :event(chance) => Link.fixed(chance)
     :complement => @links[system.members_of(id)[0]].complement()
@@ -174,11 +208,11 @@ fn Plan.link_node(edit self, system: System, id: Size, is_top: Bool) -> Link {
 
 // Returns the link for at least `needed` of these members, and adds a step if it takes one.
 fn Plan.link_part(edit self, needed: Count, members: [Size], first: Size, is_top: Bool) -> Link {
-  proved require first + members.size <= @size(), @step_count < @size()
+  proved require first + members.size <= @size(), is_top or @step_count < @size()
   proved require every member in members { member < @size() }
 
   claim @size() == (old self).size() and @step_count <= old @step_count + 1
-  claim result.source.fits(@size())
+  claim @shared_count == old @shared_count and result.source.fits(@size())
   claim never panics
 
   if needed == 0 { return Link.fixed(certain()) }
@@ -237,6 +271,11 @@ type Case = combination(Bits) | supposing(Bool)
 
 // Counts the members that a step has left, and returns its chance.
 fn Plan.finish(edit self, step: Step, case: Case) -> Bounds {
+  proved require step.end <= @size()
+
+  claim @size() == (old self).size()
+  claim never panics
+
   @count_rest(step, step.needed - 1, case)
   @reached[step.needed - 1]
 }
@@ -244,7 +283,7 @@ fn Plan.finish(edit self, step: Step, case: Case) -> Bounds {
 // Counts the members that a step has left, and leaves their tally in
 // `reached[lowest..step.needed]`.
 fn Plan.count_rest(edit self, step: Step, lowest: Size, case: Case) {
-  proved require step.end <= @size()
+  proved require step.end <= @size(), lowest < step.needed
 
   claim @size() == (old self).size()
   claim never panics

@@ -19,6 +19,11 @@ type Held { ids: [Size; max_held], chances: [Bounds; max_held], count: Size }
 // Works out a self-contained part. Its chance is linear in each range's, so it's least and greatest
 // where each of them is at one of its ends.
 fn Plan.extremes_of_part(edit self, system: System, reach: Reach, id: Size) -> Bounds {
+  proved require reach.size() == @size(), reach.can_plan(system, id)
+
+  claim @size() == (old self).size()
+  claim never panics
+
   for inner in reach.inside(id) { @chances[inner] = @known_chance(system, inner) }
   held = @widest_ranges(reach, id)
   if held.count == 0 { return @chance_of_part(system, reach, id) }
@@ -57,6 +62,10 @@ fn Held.blend(self, take outcomes: [Bounds; 1 << max_held], at_upper: Bits) -> B
 // Bounds don't say whether they're a range or one number that's been rounded, so this takes those
 // that rounding explains least.
 fn Plan.widest_ranges(self, reach: Reach, id: Size) -> Held {
+  proved require reach.size() == @size(), id < @size()
+
+  claim every held in result.ids { held < @size() }
+
   var held = Held { ids: [0; max_held], chances: [impossible(); max_held], count: 0 }
   for inner in reach.inside(id) {
     visit = reach.visits[inner]
