@@ -35,6 +35,22 @@ fn cables(cable_count: Size) -> System {
   dam
 }
 
+// Each gate fails if it jams, or if its one supply fails along with any backup that it has.
+fn fed(supply_count: Size, gate_count: Size, needed: Count, has_backup: Bool = false) -> System {
+  var dam = System(), gates = List<Text>()
+  supplies = add_events(edit dam, "supply", supply_count, "1e-3")
+  for i, jams in add_events(edit dam, "jam", gate_count, "1e-4") {
+    backups = add_events(edit dam, "backup of {i}", Int(has_backup), "1e-2")
+    dam.add_all("dark {i}", backups + [supplies[i % supply_count]])
+    dam.add_any("gate {i}", [jams, "dark {i}"])
+    gates.push("gate {i}")
+  }
+
+  dam.add_at_least("fails", needed, gates)
+  dam.add_any("fails or has no supply 0", ["fails", "supply 0"])
+  dam
+}
+
 fn time_once(title: Str, system: System, name: Str = "fails") {
   var workspace = system.workspace()
   start = Clock.monotonic()
@@ -57,4 +73,12 @@ fn main() {
   time_once("That under a chain of a million parts", deep, last)
   time_once("3 of 1,000 gates on 20 supplies", ring(20, 1000, needed: 3))
   time_once("500 of 1,000 gates on 10 supplies", ring(10, 1000, needed: 500))
+  time_once("200 of 400 gates with one supply each", fed(20, 400, needed: 200))
+  time_once("3 of 1,000 such gates with backups", fed(20, 1000, needed: 3, has_backup: true))
+  time_once("5,000 of 10,000 gates with one supply each", fed(20, 10_000, needed: 5000))
+  time_once(
+    "200 of 400 gates on 12 supplies, or else one of those supplies",
+    fed(12, 400, needed: 200),
+    "fails or has no supply 0",
+  )
 }
