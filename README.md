@@ -96,23 +96,39 @@ fn main() {
 | `workspace()` | Makes the space to ask about anything that's been declared so far |
 | `chance_of(name, edit workspace)` | Gives the `Bounds` of an event or a part, without allocating |
 
-A change fails with `Misnamed` and leaves the system as it was, if a name is `:already_declared` or `:undeclared`, or if what's given a new chance is `:not_an_event`. A question fails with `Unanswered`, which is `:undeclared`, `:too_many_shared(count)` or `:needs_workspace(size)`. `Workspace(size)` makes one of that size, at about 230 bytes for each name or each use, whichever there are more of. One workspace can serve for any number of questions and systems.
+A change fails with `Misnamed` and leaves the system as it was, if a name is `:already_declared` or `:undeclared`, or if what's given a new chance is `:not_an_event`. A question fails with `Unanswered`, which is `:undeclared`, `:too_many_shared(count)` or `:needs_workspace(size)`. `Workspace(size)` makes one of that size, at about 380 bytes for each name or each use, whichever there are more of. One workspace can serve for any number of questions and systems.
 
 An answer is ordinary bounds, so the other calls take it as independent. That's right for years that are each a fresh trial, but combine two parts of a system by declaring a third.
 
-**Ranges.** An event that's given a range has one true chance, the same everywhere. With up to 10,000 events and uses, each bound is the least or greatest answer that the events allow, to 12 digits of its smaller side. Bounds near the smallest probability may be wider. An event that's reached through both an odd and an even number of complements may widen each bound by up to the width of its own range.
+**Ranges.** An event that's given a range has one true chance, the same everywhere. With up to 10,000 events and uses, each bound is the least or greatest answer that the events allow, to 12 digits of its smaller side. Bounds near the smallest probability may be wider.
 
-**The limit is 20 shared events.** An event is shared if the part that's asked about reaches it by more than one route. A shared part whose events are each used once in it, and nowhere else, counts as one. Whatever the question doesn't reach doesn't count. With up to 20, a question is always answered. With more it may be refused, before any chance is worked out.
+A range is *used both ways* if it's reached through both an odd and an even number of complements, as when it chooses between a large flood and a small one. The bounds are that tight with up to four of those, in any order of declarations. A chance that's one number, rounded outward, isn't one of the four. With more, each may widen each bound by up to the width of its own range, and then the order in which you describe the system, such as that of a part's members, can matter.
 
-Each shared event doubles the time. What's doubled is the work on the places where shared events meet, since other events and chains of parts are worked out once. So it's slow to have both many shared events and thousands of gates that use them: at least 3 of 2,500 gates on 20 supplies has taken 4 minutes. Needing half of that many gates would take hours. These are from bench/systems.stet.
+**The limit is 20 shared events in each self-contained part.** A part is *self-contained* if the question reaches everything beneath it only through it, as with a dam that has its own supplies. The part that's asked about is one too. An event is *shared* if the part reaches it by more than one route, and a self-contained part further down counts there as a single event. Whatever the question doesn't reach doesn't count. Within that limit, a question is always answered. Past it, it may be refused with the largest count, before any chance is worked out.
 
-| Question | Shared | Time |
-|-|-|-|
-| All of 3 gates, whose power has 1,000 cables, and a million | 1 | 0.1 ms and 0.1 s |
-| At least 3 of 16 gates, on a ring of supplies | 16 | 0.1 s |
-| At least 3 of 20 gates, with or without a chain of a million parts above them | 20 | 1 to 2 s |
-| At least 3 of 1,000 gates | 20 | 8 to 13 s |
-| At least 500 of 1,000 gates | 10 | 5 s |
+**Time.** A question's time depends on what it reaches, and not on what else is declared, or in what order. Self-contained parts take the sum of their times. So do the members of such a part, if they fall into groups that share nothing with each other. So it's quick to have many gates that each depend on at most one shared event, if nothing else uses those events.
+
+Shared events that are tied together each double the time. What's doubled is the work on the places where they meet, since other events and chains of parts are worked out once. These wirings are still slow, if they have both many supplies and many gates:
+- Each gate uses two or more shared events, which tie them all together, as in a ring. One flood or operator that's listed in every gate ties them too, so list it once, in a part above the gates.
+- Each gate has one supply, but something outside the part that counts the gates also uses a supply or a gate. Half of 400 gates takes seconds on 12 supplies, so it would take a quarter of an hour on 20.
+- Two large parts have their own supplies, but a third uses a supply of each.
+
+Each of the four ranges that are used both ways can also double the time of the self-contained part that it's in.
+
+In these timings a gate fails if it jams, or if it has no power. They're from bench/systems.stet and test/slow_questions.stet.
+
+| Question | A gate has no power if | Shared | Time |
+|-|-|-|-|
+| All of 3 gates, with 1,000 cables, and a million | Any cable fails | 1 | 0.1 ms and 0.1 s |
+| At least 200 of 400 gates, and 5,000 of 10,000 | Its one supply fails | 20 | 3 ms and 2 s |
+| At least 3 of 1,000 gates | Its one supply and its own backup both fail | 20 | 1 ms |
+| At least 200 of 400 gates, or else the first supply | Its one supply fails | 12 | 4 s |
+| At least 3 of 16 gates | Both supplies beside it in a ring fail | 16 | 0.1 s |
+| At least 3 of 20 gates, with or without a chain of a million parts above them | Both supplies beside it in a ring fail | 20 | 1 to 2 s |
+| At least 3 of 1,000 gates | Both supplies beside it in a ring fail | 20 | 8 to 15 s |
+| At least 500 of 1,000 gates | Both supplies beside it in a ring fail | 10 | 5 to 10 s |
+| At least 120 of 200 gates, or else any two neighbors in a ring of 18 other supplies | Its one supply fails | 2 and 18 | 0.1 s |
+| Each of 90,000 dams in one system, which need 2 of 6 gates in a flood | Its dam's mains and generator both fail | 1 in each | 0.4 s in all |
 
 ## The two words
 `a.lower` and `a.upper` are each a `Probability`, which is an exact number in 16 bytes. It has `complement`, `is_below` and `==`, and `Bounds.exactly(p)` makes it an event. `words` and `Probability.from_words` give its bits and take them back.
@@ -171,15 +187,15 @@ These hold for every input, down to the smallest probability, unless a rule says
 - `set_chance` is refused exactly if the name isn't an event's.
 - A refused change leaves the system as it was. One that's accepted leaves every other event and part as it was declared.
 - `chance_of` always ends, though it may take hours, and the compiler checks that it never allocates.
-- A question is only refused for an undeclared name, too little space or too many shared events. The space that a refusal asks for is enough, and so is the space from `workspace()`. That a question with up to 20 shared events is always answered is only tested.
+- A question is only refused for an undeclared name, too little space or too many shared events. The space that a refusal asks for is enough, and so is the space from `workspace()`. That a question within the limit is always answered is only tested.
 
 **Nothing panics** unless it's given a negative count or size, or a number of digits outside 1 to 17, or memory runs out. Making bounds, combining them, ranking them, picking the safest, `to_floats` and `to_decimals` always end. The compiler checks that `ratio`, `from_float`, `spanning`, `complement`, `to_floats`, combining, ranking and picking never allocate.
 
 The proofs rest on these definitions, which are worth reading: the arithmetic and the layout of a float in fraction.stet, `Probability.value` in point.stet, `Bounds.encloses` in probability.stet, `chance_of_at_least` in several.stet, and `written_value` in reading.stet. The tests compare with exact fractions that share none of them.
 
 ## What's only tested
-- **A system's answers:** that they enclose the true chance, say impossible or certain exactly when it's so, and keep their digits. The one step that they're rounded in, `Bounds.blend`, is proved to enclose and to know when it's sure, but how the steps are put together isn't. Random systems of up to 7 events are compared with an exact sum over every outcome, at each end of their ranges, and larger ones with known answers.
-- That shared events are counted as [Systems](#systems) says, so that a question within the limit isn't refused.
+- **A system's answers:** that they enclose the true chance, say impossible or certain exactly when it's so, and keep their digits. The one step that they're rounded in, `Bounds.blend`, is proved to enclose and to know when it's sure, but how the steps are put together isn't. Random systems of up to 8 events are compared with an exact sum over every outcome, at each end of their ranges, and larger ones with known answers. That includes ranges that are used both ways, and that one question leaves nothing in a workspace that changes the next.
+- That shared events are counted as [Systems](#systems) says, so that a question within the limit isn't refused, and what a question's time depends on.
 - **How tight the other bounds are:** those of `ratio`, `parse`, `at_least` and the two calls over years, and of `both` and `either` near the smallest probability. They're compared with exact fractions on random inputs, with binary exponents down to about -1200, and on chosen cases beyond that. Combining is also compared on random inputs near the smallest probability.
 - Which spellings `parse` takes for a number. Its claims cut up the text in the same way that it does.
 - That `to_floats` gives the nearest floats, and that `to_decimals` gives the digits that were asked for, right to about the last one. That's for binary exponents down to about -1200. With decimal exponents in the thousands, the last digits are only a bound.

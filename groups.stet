@@ -5,7 +5,7 @@
 // times add up where they would otherwise multiply.
 part of probability
 
-// Returns the chance of the step that everything else in the plan is beneath.
+// Returns the chance of the step for the self-contained part itself.
 fn Plan.count_groups(edit self, whole: Step) -> Bounds {
   proved require whole.end <= @size()
 

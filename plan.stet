@@ -1,8 +1,8 @@
 // Works out the chance of a self-contained part, from those of the ones inside it.
 //
 // Once it's decided whether each shared node happens, the members of every part are independent. So
-// the answer is worked out for each combination of them, and those answers are blended. There can
-// be a million combinations, so whatever is the same in all of them is worked out beforehand.
+// groups.stet counts them for each combination of those, and blends the tallies. There can be a
+// million combinations, so whatever is the same in all of them is worked out beforehand.
 part of probability
 
 // A combination has a bit for each shared node, which is set if it happens. A later node has a
@@ -48,7 +48,8 @@ type Plan {
   uncounted: List<Size>,  // Up to a step's `end`, the ids of the members that have a source.
   tallies: List<Bounds>,  // From a step's `first`, the tally of its other members.
   reached: List<Bounds>,  // The tally that's being finished.
-  // Tallies to be blended. This has `max_shared` more, for a tiny workspace.
+
+  // The tallies that wait to be blended. It's longer by `max_shared`, so each bit has room.
   waiting: List<Bounds>,
 }
   claim @steps.size == @links.size and @uncounted.size == @links.size

@@ -9,7 +9,7 @@ part of probability
 // its time.
 const max_held = 4
 
-// A range that's no wider than this many steps can't change an answer's first 14 digits.
+// A range that's no wider than this many steps can't change an answer's first 13 digits.
 const negligible_width = 1 << 16
 
 // The first `count` of `ids` are self-contained nodes, from the widest down.
