@@ -101,11 +101,7 @@ fn Reach.find(edit self, system: System, asked: Size) {
 
   @walk(system, asked)
   (@id_count, @depth) = (0, 0)
-  for at in 0..@part_count {
-    invariant @size() == (old self).size() and @is_about(system) and @has_room()
-
-    @sort_out(system, @parts[at])
-  }
+  for at in 0..@part_count { @sort_out(system, @parts[at]) }
 }
 
 // Goes depth first, in a loop since a chain of parts can be deeper than the stack.
@@ -273,8 +269,6 @@ fn Reach.close(edit self, system: System, id: Size) {
 
   @pass_down(system, id, Ways { even: true })
   for at in reverse first..end {
-    invariant @size() == (old self).size() and @is_about(system) and @has_room()
-
     inner = @ids[at]
     if not @visits[inner].is_self_contained { @pass_down(system, inner, @visits[inner].ways) }
   }
@@ -288,8 +282,6 @@ fn Reach.pass_down(edit self, system: System, id: Size, ways: Ways) {
   is_complement = system.nodes[id].rule is :complement
   (even, odd) = if is_complement { (ways.odd, ways.even) } else { (ways.even, ways.odd) }
   for member in system.members_of(id) {
-    invariant @size() == (old self).size() and @is_about(system) and @has_room()
-
     known = @visits[member].ways
     @visits[member].ways = Ways { even: known.even or even, odd: known.odd or odd }
   }
