@@ -62,7 +62,7 @@ fn main() {
 }
 ```
 
-**A design is only the safest if `rank` puts it ahead of every other.** So `safest` fails with `NoSafest`, which is `:overlapping` if the best designs' bounds overlap or are equal, and `:no_designs` for an empty list. Designs that are worse than the safest may overlap each other.
+**A design is only the safest if `rank` puts it ahead of every other.** So `safest` fails with `NoSafest`, which is `:overlapping` if the best designs' bounds overlap, touch or are equal, even if they can't fail, and `:no_designs` for an empty list. Designs that are worse than the safest may overlap each other.
 
 ## Systems
 In a `System`, events and parts have names, and a name is the same event or part wherever it's used. So a dam can be described gate by gate.
@@ -171,7 +171,7 @@ These hold for every input, down to the smallest probability, unless a rule says
 - `parse`, `ratio`, `from_float`, `both`, `either`, `at_least`, `at_least_using` and the two calls over years say "impossible" or "certain" exactly when their inputs make it so.
 - A possible event's upper bound never comes out as 0, and an unsure one's lower bound never comes out as 1, as a float or as a decimal.
 
-**Ranking is true.** An event is ranked as less likely exactly when its upper bound is below the other's lower bound, so its true chance is the smaller. If neither is below the other in that way, they're called overlapping.
+**Ranking is true.** An event is ranked as less likely exactly when its upper bound is below the other's lower bound, so its true chance is the smaller. If neither is below the other in that way, they're called overlapping, so bounds that only touch aren't ranked, and nor are two equal chances.
 
 **The design that's picked is truly the safest.**
 - `safest` picks a design exactly when its bounds are wholly on the safe side of every other's. So it's safer than each of them, whichever true chances they enclose. It says `:no_designs` exactly if the list is empty.
