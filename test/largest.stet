@@ -1,6 +1,7 @@
 // Asks about a system with 20 shared events, among many others and under many parts. If the rest of
 // it were worked out again for each combination of those, this would take hours.
 import probability { System, parse, ratio }
+import ../fixtures/answers { is_between }
 
 const others = 100_000
 
@@ -36,6 +37,5 @@ fn main() -> u8 {
   Console.print("{answer} took {Clock.monotonic() - start}")
 
   // The true chance was found by summing the binomial terms to 80 digits.
-  (below, above) = (parse("1.225576180893e-6"), parse("1.225576180894e-6"))
-  u8(answer.rank(below) != :more_likely or answer.rank(above) != :less_likely)
+  u8(not is_between(answer, "1.225576180893e-6", "1.225576180894e-6"))
 }

@@ -1,6 +1,7 @@
 // Questions about systems that are easy to answer slowly. Those of each kind have to be right to 12
 // digits, and take under 5 seconds together.
 import probability { Bounds, System, parse, ratio }
+import ../fixtures/answers { is_between }
 
 // Asks about each of these names, whose true chance is between `below` and `above`.
 fn answers_in_time(title: Str, system: System, names: [Text], below: Str, above: Str) -> Bool {
@@ -10,10 +11,7 @@ fn answers_in_time(title: Str, system: System, names: [Text], below: Str, above:
   elapsed = Clock.monotonic() - start
   Console.print("{title} took {elapsed}: {answers[0]}")
 
-  (least, most) = (parse(below), parse(above))
-  elapsed < 5s and answers.all(answer => {
-    answer.rank(least) == :more_likely and answer.rank(most) == :less_likely
-  })
+  elapsed < 5s and answers.all(answer => is_between(answer, below, above))
 }
 
 // Each question reaches 19 names of the 1.7 million.

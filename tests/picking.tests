@@ -1,9 +1,8 @@
 import random
 import ../exact
+import ../fixtures/answers { ask, range }
 import ../probability { Bounds, Outcome, System, certain, impossible, parse, ratio, safest }
 import ../samples
-
-fn range(least: Str, most: Str) -> Bounds { parse(least).spanning(parse(most)) }
 
 fn complements(chances: [Bounds]) -> List<Bounds> { chances.map(chance => chance.complement()) }
 
@@ -54,9 +53,7 @@ fn spillway(jammed: probability.Count, gate_count: Size) -> Bounds {
   gates = List.filled_by(gate_count, gate => "gate {gate} jams")
   for gate in gates { dam.add_event(gate, parse("1e-2")) }
   dam.add_at_least("it fails", jammed, gates)
-
-  var workspace = dam.workspace()
-  dam.chance_of("it fails", edit workspace).at_least_once_in(100)
+  ask(dam, "it fails").at_least_once_in(100)
 }
 
 test "the safest of some systems is picked" {

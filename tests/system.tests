@@ -1,10 +1,6 @@
 import ../exact { Exact }
+import ../fixtures/answers { ask, is_between }
 import ../probability { Bounds, Misnamed, System, Unanswered, Workspace, parse }
-
-fn ask(system: System, name: Str) -> Bounds {
-  var workspace = system.workspace()
-  system.chance_of(name, edit workspace)
-}
 
 // 50 bits are 15 digits.
 fn expect_is(bounds: Bounds, truth: Exact) { exact.expect_tight(bounds, truth, truth, bits: 50) }
@@ -54,15 +50,8 @@ test "a spillway's chance can be taken over years" {
   dam.add_complement("too few open", "two open")
   dam.add_event("flood", probability.ratio(1, 1000))
   dam.add_all("overtopped", ["flood", "too few open"])
-  expect_between(
-    ask(dam, "overtopped").at_least_once_in(100),
-    "1.999998020001293e-6",
-    "1.999998020001294e-6",
-  )
-}
-
-fn expect_between(bounds: Bounds, below: Str, above: Str) {
-  expect bounds.rank(parse(below)) == :more_likely and bounds.rank(parse(above)) == :less_likely
+  in_a_century = ask(dam, "overtopped").at_least_once_in(100)
+  expect is_between(in_a_century, "1.999998020001293e-6", "1.999998020001294e-6")
 }
 
 test "a tiny risk that's used twice is one risk" {

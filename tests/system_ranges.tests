@@ -1,13 +1,7 @@
 // Ranges that are reached through both an odd and an even number of complements.
 import ../exact
+import ../fixtures/answers { ask, range }
 import ../probability { Bounds, System, parse, ratio, safest }
-
-fn ask(system: System, name: Str) -> Bounds {
-  var workspace = system.workspace()
-  system.chance_of(name, edit workspace)
-}
-
-fn range(least: Str, most: Str) -> Bounds { parse(least).spanning(parse(most)) }
 
 // Declares events in one of their orders, which are numbered up to the factorial of their count.
 fn declared_in(order: Int, take events: List<(Text, Bounds)>) -> System {

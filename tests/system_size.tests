@@ -1,11 +1,7 @@
 // Wide and deep systems, and the limit on shared events. test/largest.stet has the slowest ones.
 import ../exact
+import ../fixtures/answers { ask, is_between }
 import ../probability { Bounds, System, at_least, parse, ratio }
-
-fn ask(system: System, name: Str) -> Bounds {
-  var workspace = system.workspace()
-  system.chance_of(name, edit workspace)
-}
 
 // Declares this many events, and returns their names.
 fn add_events(edit system: System, kind: Str, count: Size, chance: Bounds) -> List<Text> {
@@ -50,16 +46,10 @@ fn add_dams(edit system: System, supplies: [Text]) -> List<Text> {
   dams
 }
 
-fn expect_between(bounds: Bounds, below: Str, above: Str) {
-  expect bounds.rank(parse(below)) == :more_likely and bounds.rank(parse(above)) == :less_likely
-}
-
 test "sixteen supplies in a ring are each shared by two gates" {
   var dam = System()
   add_ring(edit dam, "three fail")
-  answer = ask(dam, "three fail")
-  expect answer.rank(parse("6.14803807032679e-10")) == :more_likely
-  expect answer.rank(parse("6.14803807032680e-10")) == :less_likely
+  expect is_between(ask(dam, "three fail"), "6.14803807032679e-10", "6.14803807032680e-10")
 }
 
 test "three rings with no event in common each have the limit to themselves" {
@@ -67,14 +57,14 @@ test "three rings with no event in common each have the limit to themselves" {
   rings: List<Text> = ["east", "middle", "west"]
   for ring in rings { add_ring(edit dam, ring) }
   dam.add_at_least("two fail", 2, rings)
-  expect_between(ask(dam, "two fail"), "1.13395116296085e-18", "1.13395116296086e-18")
+  expect is_between(ask(dam, "two fail"), "1.13395116296085e-18", "1.13395116296086e-18")
 }
 
 test "21 dams that each have their own supply are answered" {
   var system = System()
   supplies = add_events(edit system, "power out", 21, parse("1e-4"))
   system.add_any("any fails", add_dams(edit system, supplies))
-  expect_between(ask(system, "any fails"), "2.30743981550560e-3", "2.30743981550561e-3")
+  expect is_between(ask(system, "any fails"), "2.30743981550560e-3", "2.30743981550561e-3")
 }
 
 test "100 dams can share a flood, and two of them a supply" {
@@ -89,7 +79,7 @@ test "100 dams can share a flood, and two of them a supply" {
   dams = add_dams(edit system, supplies)
   for dam in dams { system.add_all("{dam} is overtopped", [dam, "flood"]) }
   system.add_any("any is overtopped", dams.map(dam => "{dam} is overtopped"))
-  expect_between(ask(system, "any is overtopped"), below, above)
+  expect is_between(ask(system, "any is overtopped"), below, above)
 }
 
 test "a refusal gives the count of the self-contained part that's furthest over the limit" {
@@ -108,9 +98,7 @@ test "a shared part with a thousand events of its own is one shared event" {
   var dam = System()
   dam.add_any("power out", add_events(edit dam, "cable", 1000, parse("1e-9")))
   dam.add_all("all fail", add_gates(edit dam, 3, parse("1e-2")))
-  answer = ask(dam, "all fail")
-  expect answer.rank(parse("1.99999850050066e-6")) == :more_likely
-  expect answer.rank(parse("1.99999850050067e-6")) == :less_likely
+  expect is_between(ask(dam, "all fail"), "1.99999850050066e-6", "1.99999850050067e-6")
 }
 
 test "too many shared events are refused, but only if the question reaches them" {
