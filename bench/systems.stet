@@ -1,52 +1,29 @@
 // Times questions about systems, from the smallest to ones at the limit on shared events.
 import probability { Count, System, parse }
+import ../fixtures/wirings { Ring, add_backups, add_events, add_gates, add_ring }
 
-// Declares this many events, and returns their names.
-fn add_events(edit system: System, kind: Str, count: Size, chance: Str) -> List<Text> {
-  names = List.filled_by(count, i => "{kind} {i}")
-  for name in names { system.add_event(name, parse(chance)) }
-  names
-}
-
-// Each gate fails if it jams, or if both of the supplies beside it fail.
-fn ring(supply_count: Size, gate_count: Size, needed: Count) -> System {
-  var dam = System(), gates = List<Text>()
-  supplies = add_events(edit dam, "supply", supply_count, "1e-3")
-  for i, jams in add_events(edit dam, "jam", gate_count, "1e-4") {
-    dam.add_all("dark {i}", [supplies[i % supply_count], supplies[(i + 1) % supply_count]])
-    dam.add_any("gate {i}", [jams, "dark {i}"])
-    gates.push("gate {i}")
-  }
-
-  dam.add_at_least("fails", needed, gates)
+fn ring(supplies: Size, gates: Size, needed: Count) -> System {
+  var dam = System()
+  add_ring(edit dam, Ring { name: "fails", supplies, gates, needed })
   dam
 }
 
 // Each gate fails if it jams, or if any of the cables does.
 fn cables(cable_count: Size) -> System {
-  var dam = System(), gates = List<Text>()
-  dam.add_any("power out", add_events(edit dam, "cable", cable_count, "1e-9"))
-  for i, jams in add_events(edit dam, "jam", 3, "1e-2") {
-    dam.add_any("gate {i}", [jams, "power out"])
-    gates.push("gate {i}")
-  }
-
-  dam.add_all("fails", gates)
+  var dam = System()
+  dam.add_any("power out", add_events(edit dam, "cable", cable_count, parse("1e-9")))
+  dam.add_all("fails", add_gates(edit dam, "gate", 3, parse("1e-2"), ["power out"]))
   dam
 }
 
 // Each gate fails if it jams, or if its one supply fails along with any backup that it has.
 fn fed(supply_count: Size, gate_count: Size, needed: Count, has_backup: Bool = false) -> System {
-  var dam = System(), gates = List<Text>()
-  supplies = add_events(edit dam, "supply", supply_count, "1e-3")
-  for i, jams in add_events(edit dam, "jam", gate_count, "1e-4") {
-    backups = add_events(edit dam, "backup of {i}", Int(has_backup), "1e-2")
-    dam.add_all("dark {i}", backups + [supplies[i % supply_count]])
-    dam.add_any("gate {i}", [jams, "dark {i}"])
-    gates.push("gate {i}")
+  var dam = System(), power = add_events(edit dam, "supply", supply_count, parse("1e-3"))
+  if has_backup {
+    power = add_backups(edit dam, gate_count, parse("1e-2"), power)
   }
 
-  dam.add_at_least("fails", needed, gates)
+  dam.add_at_least("fails", needed, add_gates(edit dam, "gate", gate_count, parse("1e-4"), power))
   dam.add_any("fails or has no supply 0", ["fails", "supply 0"])
   dam
 }
@@ -65,7 +42,7 @@ fn main() {
   time_once("3 of 20 gates on 20 supplies", ring(20, 20, needed: 3))
 
   var deep = ring(20, 20, needed: 3), last: Text = "fails"
-  for i, fault in add_events(edit deep, "fault", 1_000_000, "1e-18") {
+  for i, fault in add_events(edit deep, "fault", 1_000_000, parse("1e-18")) {
     deep.add_any("level {i}", [last, fault])
     last = "level {i}"
   }

@@ -2,6 +2,7 @@
 // another from the same run, so the machine's speed doesn't matter.
 import probability { System, ratio }
 import random { Rng }
+import ../fixtures/wirings { Ring, add_ring_on_supplies }
 
 // The quickest of three tries, since a busy machine only ever adds time.
 fn time_of(system: System, name: Str, repeats: Int = 1) -> Duration {
@@ -50,10 +51,6 @@ fn ignores_what_is_not_reached(edit rng: Rng) -> Bool {
   })
 }
 
-// A part that needs some of its gates to fail. Each gate fails if it jams, or if both of the
-// supplies beside it do.
-data Ring { name: Text, supplies: Size, gates: Size, needed: Size }
-
 // One has much work on a few supplies, and the other has a little on many.
 fn draw_rings(edit rng: Rng) -> List<Ring> {
   (gates, supplies) = (rng.between(60, 90), rng.between(11, 13))
@@ -66,21 +63,10 @@ fn draw_rings(edit rng: Rng) -> List<Ring> {
 // Declares the rings' supplies in a drawn order, and then the rings.
 fn describe(edit rng: Rng, rings: [Ring]) -> System {
   var system = System()
-  var supplies = rings.flat_map(ring => List.filled_by(ring.supplies, i => "{ring.name} {i}"))
+  var supplies = rings.flat_map(ring => ring.supply_names())
   rng.shuffle(edit supplies)
   for supply in supplies { system.add_event(supply, ratio(1, 1000)) }
-  for ring in rings {
-    gates = List.filled_by(ring.gates, i => "{ring.name} gate {i}")
-    for i, gate in gates {
-      beside = List.filled_by(2, side => "{ring.name} {(i + side) % ring.supplies}")
-      system.add_event("{gate} jams", ratio(1, 100))
-      system.add_all("{gate} is dark", beside)
-      system.add_any(gate, ["{gate} jams", "{gate} is dark"])
-    }
-
-    system.add_at_least(ring.name, ring.needed, gates)
-  }
-
+  for ring in rings { add_ring_on_supplies(edit system, ring, jams: ratio(1, 100)) }
   system
 }
 
@@ -108,7 +94,7 @@ fn takes_as_long_in_any_order(edit rng: Rng) -> Bool {
   var times = List<Duration>(), members: List<Text> = ["wide", "tie", "long"]
   for _ in 0..2 {
     var system = describe(edit rng, rings)
-    system.add_all("tie", ["wide 0", "long 0"])
+    system.add_all("tie", ["wide supply 0", "long supply 0"])
     system.add_any("fails", members)
     times.push(time_of(system, "fails"))
     members.reverse()

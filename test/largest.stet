@@ -2,6 +2,7 @@
 // it were worked out again for each combination of those, this would take hours.
 import probability { System, parse, ratio }
 import ../fixtures/answers { is_between }
+import ../fixtures/wirings { add_events }
 
 const others = 100_000
 
@@ -20,15 +21,10 @@ fn main() -> u8 {
   }
 
   // A fault is listed once, so five members take three supplies, two and a fault, and so on.
-  for i in 0..others {
-    dam.add_event("fault {i}", fault)
-    members.push("fault {i}")
-  }
-
+  members.extend(add_events(edit dam, "fault", others, fault))
   dam.add_at_least("level 0", 5, members)
-  for i in 0..others {
-    dam.add_event("leak {i}", fault)
-    dam.add_any("level {i + 1}", ["level {i}", "leak {i}"])
+  for i, leak in add_events(edit dam, "leak", others, fault) {
+    dam.add_any("level {i + 1}", ["level {i}", leak])
   }
 
   var workspace = dam.workspace()

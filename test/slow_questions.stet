@@ -2,6 +2,7 @@
 // digits, and take under 5 seconds together.
 import probability { Bounds, System, parse, ratio }
 import ../fixtures/answers { is_between }
+import ../fixtures/wirings { add_backups, add_events, add_gates }
 
 // Asks about each of these names, whose true chance is between `below` and `above`.
 fn answers_in_time(title: Str, system: System, names: [Text], below: Str, above: Str) -> Bool {
@@ -39,19 +40,14 @@ fn each_dam_of_an_inventory() -> Bool {
 
 // A spillway's 200 gates use two supplies, and a ring beside it uses 18 others.
 fn spillway_beside_a_ring(is_ring_first: Bool) -> Bool {
-  var dam = System(), gates = List<Text>(), pairs = List<Text>()
+  var dam = System(), pairs = List<Text>()
   own: List<Text> = ["mains", "generator"]
   others = List.filled_by(18, i => "supply {i}")
   for supply in if is_ring_first { others + own } else { own + others } {
     dam.add_event(supply, parse("1e-3"))
   }
 
-  for i in 0..200 {
-    dam.add_event("jam {i}", parse("1e-2"))
-    dam.add_any("gate {i}", ["jam {i}", own[i % 2]])
-    gates.push("gate {i}")
-  }
-
+  gates = add_gates(edit dam, "gate", 200, parse("1e-2"), own)
   for i in 0..18 {
     dam.add_all("pair {i}", [others[i], others[(i + 1) % 18]])
     pairs.push("pair {i}")
@@ -65,32 +61,18 @@ fn spillway_beside_a_ring(is_ring_first: Bool) -> Bool {
   answers_in_time("A spillway and a ring", dam, names, "1.8981865252328e-5", "1.8981865252329e-5")
 }
 
-// Twenty supplies feed the gates in turn. With a backup, a gate only stops if that fails too.
-fn add_gates(edit dam: System, count: Size, has_backup: Bool) -> List<Text> {
-  for i in 0..20 { dam.add_event("supply {i}", parse("1e-3")) }
-  gates = List.filled_by(count, i => "gate {i}")
-  for i, gate in gates {
-    dam.add_event("jam {i}", parse("1e-4"))
-    if has_backup {
-      dam.add_event("backup {i}", parse("1e-2"))
-      dam.add_all("dark {i}", ["supply {i % 20}", "backup {i}"])
-    }
-
-    dam.add_any(gate, ["jam {i}", if has_backup { "dark {i}" } else { "supply {i % 20}" }])
-  }
-
-  gates
-}
-
 fn half_of_the_gates() -> Bool {
   var dam = System()
-  dam.add_at_least("half", 200, add_gates(edit dam, 400, has_backup: false))
+  supplies = add_events(edit dam, "supply", 20, parse("1e-3"))
+  dam.add_at_least("half", 200, add_gates(edit dam, "gate", 400, parse("1e-4"), supplies))
   answers_in_time("200 of 400", dam, ["half"], "1.8308331132328e-25", "1.8308331132329e-25")
 }
 
 fn gates_with_backups() -> Bool {
   var dam = System()
-  gates = add_gates(edit dam, 2000, has_backup: true)
+  supplies = add_events(edit dam, "supply", 20, parse("1e-3"))
+  power = add_backups(edit dam, 2000, parse("1e-2"), supplies)
+  gates = add_gates(edit dam, "gate", 2000, parse("1e-4"), power)
   dam.add_at_least("three", 3, gates[..1000])
   dam.add_any("any", gates)
   answers_in_time("3 of 1,000", dam, ["three"], "6.1173026851487e-4", "6.1173026851488e-4")

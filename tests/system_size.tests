@@ -1,35 +1,8 @@
 // Wide and deep systems, and the limit on shared events. test/largest.stet has the slowest ones.
 import ../exact
 import ../fixtures/answers { ask, is_between }
-import ../probability { Bounds, System, at_least, parse, ratio }
-
-// Declares this many events, and returns their names.
-fn add_events(edit system: System, kind: Str, count: Size, chance: Bounds) -> List<Text> {
-  names = List.filled_by(count, i => "{kind} {i}")
-  for name in names { system.add_event(name, chance) }
-  names
-}
-
-// Declares gates that fail if they jam or the power is out, and returns their names.
-fn add_gates(edit system: System, count: Size, jams: Bounds) -> List<Text> {
-  add_events(edit system, "jam", count, jams).map(jam => {
-    system.add_any("gate with {jam}", [jam, "power out"])
-    "gate with {jam}"
-  })
-}
-
-// Declares a part that happens if three of the gates between sixteen supplies fail.
-fn add_ring(edit dam: System, name: Str) {
-  var gates = List<Text>()
-  supplies = add_events(edit dam, "{name} supply", 16, parse("1e-3"))
-  for i, jam in add_events(edit dam, "{name} jam", 16, parse("1e-4")) {
-    dam.add_all("{name} dark {i}", [supplies[i], supplies[(i + 1) % 16]])
-    dam.add_any("{name} gate {i}", [jam, "{name} dark {i}"])
-    gates.push("{name} gate {i}")
-  }
-
-  dam.add_at_least(name, 3, gates)
-}
+import ../fixtures/wirings { Ring, add_events, add_gates, add_ring }
+import ../probability { System, at_least, parse, ratio }
 
 // Declares dams of two gates, one on each of these supplies, and returns their names.
 fn add_dams(edit system: System, supplies: [Text]) -> List<Text> {
@@ -48,14 +21,17 @@ fn add_dams(edit system: System, supplies: [Text]) -> List<Text> {
 
 test "sixteen supplies in a ring are each shared by two gates" {
   var dam = System()
-  add_ring(edit dam, "three fail")
+  add_ring(edit dam, Ring { name: "three fail", supplies: 16, gates: 16, needed: 3 })
   expect is_between(ask(dam, "three fail"), "6.14803807032679e-10", "6.14803807032680e-10")
 }
 
 test "three rings with no event in common each have the limit to themselves" {
   var dam = System()
   rings: List<Text> = ["east", "middle", "west"]
-  for ring in rings { add_ring(edit dam, ring) }
+  for name in rings {
+    add_ring(edit dam, Ring { name, supplies: 16, gates: 16, needed: 3 })
+  }
+
   dam.add_at_least("two fail", 2, rings)
   expect is_between(ask(dam, "two fail"), "1.13395116296085e-18", "1.13395116296086e-18")
 }
@@ -97,7 +73,7 @@ test "a refusal gives the count of the self-contained part that's furthest over 
 test "a shared part with a thousand events of its own is one shared event" {
   var dam = System()
   dam.add_any("power out", add_events(edit dam, "cable", 1000, parse("1e-9")))
-  dam.add_all("all fail", add_gates(edit dam, 3, parse("1e-2")))
+  dam.add_all("all fail", add_gates(edit dam, "gate", 3, parse("1e-2"), ["power out"]))
   expect is_between(ask(dam, "all fail"), "1.99999850050066e-6", "1.99999850050067e-6")
 }
 
@@ -132,7 +108,8 @@ test "a wide system keeps 12 digits" {
   (needed, one_in) = each((1, 1_000_000), (1, 3), (2500, 3))
   var dam = System()
   dam.add_event("power out", ratio(1, 7))
-  dam.add_at_least("fails", needed, add_gates(edit dam, 2500, ratio(1, one_in)))
+  gates = add_gates(edit dam, "gate", 2500, ratio(1, one_in), ["power out"])
+  dam.add_at_least("fails", needed, gates)
 
   jams = exact.ratio(1, u64(one_in))
   enough_jam = if needed == 1 {
@@ -149,7 +126,7 @@ test "a majority of many gates agrees with at_least, when that's given the power
   var dam = System()
   (power_out, jams) = (parse("1e-30"), ratio(1, 3))
   dam.add_event("power out", power_out)
-  gates = add_gates(edit dam, 200, jams)
+  gates = add_gates(edit dam, "gate", 200, jams, ["power out"])
   dam.add_at_least("fails", 250, gates + add_events(edit dam, "hoist", 300, jams))
 
   (with_power, without) =
