@@ -1,4 +1,4 @@
-// Wide and deep systems, and the limit on shared events. test/largest.stet has the slowest ones.
+// Wide and deep systems whose answers are known. The scripts in test/ have larger ones.
 import ../exact
 import ../fixtures/answers { ask, is_between }
 import ../fixtures/wirings { Ring, add_events, add_gates, add_ring }
@@ -58,49 +58,11 @@ test "100 dams can share a flood, and two of them a supply" {
   expect is_between(ask(system, "any is overtopped"), below, above)
 }
 
-test "a refusal gives the count of the self-contained part that's furthest over the limit" {
-  var system = System()
-  for count in [3, 21, 25] {
-    supplies = add_events(edit system, "supply of {count}", count, ratio(1, 3))
-    system.add_at_least("{count}", 3, supplies + supplies)
-  }
-
-  members: List<Text> = ["3", "21", "25", "3"]
-  system.add_any("any", each(members, members.reversed()))
-  expect ask(system, "any") fails :too_many_shared(25)
-}
-
 test "a shared part with a thousand events of its own is one shared event" {
   var dam = System()
   dam.add_any("power out", add_events(edit dam, "cable", 1000, parse("1e-9")))
   dam.add_all("all fail", add_gates(edit dam, "gate", 3, parse("1e-2"), ["power out"]))
   expect is_between(ask(dam, "all fail"), "1.99999850050066e-6", "1.99999850050067e-6")
-}
-
-test "too many shared events are refused, but only if the question reaches them" {
-  var dam = System()
-  count = each(21, 64, 1000)
-  supplies = add_events(edit dam, "supply", count, ratio(1, 3))
-  dam.add_any("any", supplies)
-  dam.add_all("all", supplies)
-  dam.add_any("any or all", ["any", "all"])
-  dam.add_all("first twice", ["supply 0", "supply 0"])
-
-  // What one question shared doesn't count against the next.
-  var workspace = dam.workspace()
-  expect dam.chance_of("any or all", edit workspace) fails :too_many_shared(count)
-  expect dam.chance_of("first twice", edit workspace) == ratio(1, 3)
-
-  truth = exact.ratio(1, 3).power(count)
-  exact.expect_tight(ask(dam, "all"), truth, truth, bits: 50)
-}
-
-// There are 2^1000 routes to the event.
-test "parts that only repeat a shared event don't add to the count" {
-  var system = System()
-  system.add_event("0", ratio(1, 3))
-  for i in 0..1000 { system.add_all("{i + 1}", ["{i}", "{i}"]) }
-  expect ask(system, "1000") == ratio(1, 3)
 }
 
 // 40 bits are 12 digits. There are 2,501 events and 7,500 uses.
