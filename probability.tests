@@ -12,6 +12,8 @@ expect ratio(0, 0) fails :not_a_number
 expect ratio(-1, 5) fails :out_of_range
 expect ratio(6, 5) fails :out_of_range
 expect ratio(-1, -5) fails :out_of_range
+expect ("{ratio(-1, 0)}" catch e { "{e}" }) == "the probability isn't a number"
+expect ("{ratio(1, -5)}" catch e { "{e}" }) == "the probability isn't between 0 and 1"
 
 test "a ratio keeps its digits on both sides" (a: Int, b: Int) {
   (count, total) = (min(a, b), max(a, b))

@@ -71,6 +71,7 @@ test "the only design is the safest, and an empty list has none" {
   outcome = each(Outcome.all)
   expect safest([each(certain(), impossible(), range("0", "1"))], outcome) == 0
   expect safest([], outcome) fails :no_designs
+  expect ("{safest([], outcome)}" catch e { "{e}" }) == "there are no designs to pick from"
 }
 
 test "no design is the safest if the best ones overlap, touch or tie" {

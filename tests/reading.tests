@@ -96,6 +96,11 @@ test "what isn't between 0 and 1 is refused" {
   expect parse(text) fails :out_of_range
 }
 
+test "a refusal says what's wrong with the text" {
+  expect ("{parse("1.0 - 1e-30")}" catch e { "{e}" }) == "the probability isn't a number"
+  expect ("{parse("1.5")}" catch e { "{e}" }) == "the probability isn't between 0 and 1"
+}
+
 test "no text makes it panic" (text: Text) {
   _ = parse(text) catch _ { return }
 }

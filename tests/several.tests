@@ -84,6 +84,9 @@ test "a question that's too large for the stack says how much space it needs" {
   events = List.filled(2049, ratio(1, 2))
   expect at_least(1025, events) fails NeedsScratch { size: 1025 }
 
+  message = "{at_least(1025, events)}" catch e { "{e}" }
+  expect message == "this needs at_least_using, with scratch space for 1025 probabilities"
+
   var scratch = List.filled(1024, Probability.zero())
   expect at_least_using(1025, events, edit scratch) fails NeedsScratch { size: 1025 }
 

@@ -35,6 +35,16 @@ test "an event can be given a new chance" {
   expect_is(dam.chance_of("both fail", edit workspace), exact.decimal("1", 5))
 }
 
+test "a copy of a system changes by itself, and can share a workspace with the original" {
+  original = two_gates()
+  var changed = copy original, workspace = original.workspace()
+  changed.set_chance("power out", parse("1e-6"))
+  for _ in 0..2 {
+    expect_is(original.chance_of("both fail", edit workspace), exact.decimal("109999", 9))
+    expect_is(changed.chance_of("both fail", edit workspace), exact.decimal("1099999", 11))
+  }
+}
+
 test "a spillway's chance can be taken over years" {
   var dam = System(), gates = List<Text>()
   dam.add_event("mains", parse("0.999"))
@@ -128,6 +138,14 @@ test "too little space is refused, and what's asked for is enough" {
   dam.add_any("declared later", ["A jams", "B jams", "power out"])
   expect_is(dam.chance_of("both fail", edit workspace), exact.decimal("109999", 9))
   expect dam.chance_of("declared later", edit workspace) fails :needs_workspace(9)
+}
+
+test "any text is a name, and names that only look alike are different" {
+  var system = System()
+  names: List<Text> = ["", "gate", "Gate", "gate ", "\u{e9}", "e\u{301}"]
+  for name in names { system.add_event(name, parse("0.5")) }
+  system.add_all("all six", names)
+  expect ask(system, "all six") == probability.ratio(1, 64)
 }
 
 test "a change with a wrong name is refused, and leaves the system as it was" {

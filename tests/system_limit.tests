@@ -3,9 +3,42 @@ import random
 import ../exact
 import ../fixtures/answers { ask }
 import ../fixtures/wirings { add_events }
-import ../probability { System, ratio }
+import ../probability { System, Workspace, certain, impossible, ratio }
 import ./system_model { Item, describe, routes_from }
 import ./system_samples { random_items }
+
+// The part needs 3 members, and lists each of 21 events twice.
+fn one_over_the_limit() -> System {
+  var system = System()
+  events = add_events(edit system, "event", 21, ratio(1, 2))
+  system.add_at_least("part", 3, events + events)
+  system
+}
+
+test "a question is checked for its name, then for space, and then for shared events" {
+  system = one_over_the_limit()
+  var too_small = Workspace(each(0, 41)), enough = Workspace(42)
+  expect system.chance_of("no such part", edit too_small) fails :undeclared
+  expect system.chance_of("part", edit too_small) fails :needs_workspace(42)
+  expect system.chance_of("part", edit enough) fails :too_many_shared(21)
+}
+
+test "an event doesn't count toward the limit while it's impossible or certain" {
+  var system = one_over_the_limit(), workspace = Workspace(42)
+  expect system.chance_of("part", edit workspace) fails :too_many_shared(21)
+
+  for (chance, risk) in [
+    (impossible(), exact.decimal("2002716064453125", 20)),
+    (certain(), exact.decimal("95367431640625", 20)),
+  ] {
+    system.set_chance("event 0", chance)
+    truth = risk.complement()
+    exact.expect_tight(system.chance_of("part", edit workspace), truth, truth, bits: 50)
+  }
+
+  system.set_chance("event 0", ratio(1, 2))
+  expect system.chance_of("part", edit workspace) fails :too_many_shared(21)
+}
 
 test "a refusal gives the count of the self-contained part that's furthest over the limit" {
   var system = System()

@@ -1,6 +1,7 @@
 // Ranges that are reached through both an odd and an even number of complements.
 import ../exact
 import ../fixtures/answers { ask, range }
+import ../fixtures/wirings { add_events }
 import ../probability { Bounds, System, parse, ratio, safest }
 
 // Declares events in one of their orders, which are numbered up to the factorial of their count.
@@ -16,9 +17,8 @@ fn declared_in(order: Int, take events: List<(Text, Bounds)>) -> System {
   system
 }
 
-fn floods(order: Int, y: Str) -> Bounds {
-  var dam =
-    declared_in(order, [("large", range("0.1", "0.9")), ("x", parse("1e-6")), ("y", parse(y))])
+// Asks about a dam that fails on x in a large flood, on y in a small one, and on x and y in either.
+fn risk_of_floods(take dam: System) -> Bounds {
   dam.add_complement("small", "large")
   dam.add_all("large and x", ["large", "x"])
   dam.add_all("small and y", ["small", "y"])
@@ -26,6 +26,14 @@ fn floods(order: Int, y: Str) -> Bounds {
   ways: List<Text> = ["large and x", "small and y", "x and y"]
   dam.add_any("fails", each(ways, ways.reversed()))
   ask(dam, "fails")
+}
+
+fn floods(order: Int, y: Str) -> Bounds {
+  risk_of_floods(declared_in(order, [
+    ("large", range("0.1", "0.9")),
+    ("x", parse("1e-6")),
+    ("y", parse(y)),
+  ]))
 }
 
 test "a risk that's the same wherever a range lies is one number, in any order" {
@@ -37,6 +45,13 @@ test "a risk that's the same wherever a range lies is one number, in any order" 
 test "a risk that depends on a range has its least and greatest values, in any order" {
   risk = floods(each(0..6), y: "2e-6")
   exact.expect_tight(risk, exact.decimal("11", 7), exact.decimal("19", 7), bits: 50)
+}
+
+test "the ranges of a self-contained part count as one in the part above" {
+  var dam = declared_in(0, [("x", parse("1e-6")), ("y", parse("2e-6"))])
+  dam.add_any("large", add_events(edit dam, "cause", 5, range("0.1", "0.2")))
+  (least, most) = (exact.decimal("132768", 11), exact.decimal("159049", 11))
+  exact.expect_tight(risk_of_floods(dam), least, most, bits: 50)
 }
 
 fn add_exactly_one(edit system: System, name: Str, first: Str, second: Str) {
@@ -56,18 +71,38 @@ fn four_ranges() -> List<(Text, Bounds)> {
   ]
 }
 
+// Declares a dam that fails on x if an odd number of the four ranges happen. Each of its names,
+// including those of the events that it's made of, starts with the prefix.
+fn add_dam_on_four_ranges(edit system: System, prefix: Str) {
+  for (name, first, second) in [("u", "a", "b"), ("v", "c", "d"), ("w", "u", "v")] {
+    add_exactly_one(edit system, prefix + name, prefix + first, prefix + second)
+  }
+
+  system.add_all("{prefix}fails", ["{prefix}w", "{prefix}x"])
+}
+
 test "four ranges give the least and greatest answers, in any order" {
   var dam = declared_in(each(0..120), four_ranges() + [("x", parse("1e-6"))])
-  add_exactly_one(edit dam, "u", "a", "b")
-  add_exactly_one(edit dam, "v", "c", "d")
-  add_exactly_one(edit dam, "w", "u", "v")
-  dam.add_all("fails", ["w", "x"])
+  add_dam_on_four_ranges(edit dam, prefix: "")
   exact.expect_tight(
     ask(dam, "fails"),
     exact.decimal("4232", 10),
     exact.decimal("5768", 10),
     bits: 50,
   )
+}
+
+test "each self-contained part has four ranges of its own" {
+  var system = System()
+  for prefix in ["east ", "west "] {
+    for (name, chance) in four_ranges() { system.add_event(prefix + name, chance) }
+    system.add_event("{prefix}x", parse("1e-6"))
+    add_dam_on_four_ranges(edit system, prefix)
+  }
+
+  system.add_all("both fail", ["east fails", "west fails"])
+  (least, most) = (exact.decimal("17909824", 20), exact.decimal("33269824", 20))
+  exact.expect_tight(ask(system, "both fail"), least, most, bits: 50)
 }
 
 // The chance that an odd number of these events happen.
