@@ -62,12 +62,11 @@ pub fn System.chance_of(self, name: Str, edit workspace: Workspace) -> Bounds fa
   most_shared = workspace.reach.most_shared()
   if most_shared > max_shared { fail :too_many_shared(most_shared) }
 
-  for id in workspace.reach.parts[..workspace.reach.part_count] {
-    if not workspace.reach.visits[id].is_self_contained { continue }
-    workspace.plan.chances[id] = if workspace.reach.inside(id).is_empty() {
-      workspace.plan.combine_independent(self, id)
-    } else {
-      workspace.plan.extremes_of_part(self, workspace.reach, id)
+  for id in workspace.reach.parts() {
+    workspace.plan.chances[id] = match workspace.reach.findings[id].kind {
+      :independent => workspace.plan.combine_independent(self, id)
+      :tied => workspace.plan.extremes_of_part(self, workspace.reach, id)
+      :open => continue
     }
   }
 

@@ -127,12 +127,6 @@ fn Plan.combine_independent(edit self, system: System, id: Size) -> Bounds {
   }
 }
 
-spec fn Reach.can_plan(self, system: System, id: Int) -> Bool {
-  system.fits(id, @size())
-    and (every inner in @inside(id) { system.fits(inner, @size()) })
-    and @shared_count(id) <= max_shared
-}
-
 // Works out a self-contained part, once `chances` has those of the ones inside it.
 fn Plan.chance_of_part(edit self, system: System, reach: Reach, id: Size) -> Bounds {
   proved require reach.size() == @size(), reach.can_plan(system, id)
@@ -144,11 +138,11 @@ fn Plan.chance_of_part(edit self, system: System, reach: Reach, id: Size) -> Bou
   inside = reach.inside(id)
   for at, inner in inside {
     invariant @size() == (old self).size() and @step_count <= at
-    invariant @shared_count + inside[at..].count(later => reach.visits[later].role is :shared)
+    invariant @shared_count + inside[at..].count(later => reach.findings[later].role is :shared)
       <= max_shared
 
-    visit = reach.visits[inner]
-    link = if visit.is_self_contained {
+    finding = reach.findings[inner]
+    link = if finding.is_self_contained() {
       Link.fixed(@chances[inner])
     } else {
       @link_node(system, inner, is_top: false)
@@ -156,8 +150,8 @@ fn Plan.chance_of_part(edit self, system: System, reach: Reach, id: Size) -> Bou
 
     // A shared node that's sure, as a held range is, has no second case to try.
     is_sure = link.source is :nothing and link.if_so.is_sure()
-    @links[inner] = if visit.role is :shared and not is_sure {
-      @share(link, visit.ways)
+    @links[inner] = if finding.role is :shared and not is_sure {
+      @share(link, finding.ways)
     } else {
       link
     }

@@ -14,6 +14,7 @@ part reading
 part writing
 part system
 part asking
+part walk
 part reach
 part plan
 part groups
@@ -154,6 +155,9 @@ pub fn Bounds.is_impossible(self) -> Bool { @upper == Probability.zero() }
 
 // Whether the event is known always to happen. An upper bound of 1 doesn't say that.
 pub fn Bounds.is_certain(self) -> Bool { @lower == Probability.one() }
+
+// Whether nothing about the event is left to chance.
+fn Bounds.is_sure(self) -> Bool { @is_impossible() or @is_certain() }
 
 // The chance that the event doesn't happen. Nothing is rounded.
 pub fn Bounds.complement(self) -> Bounds {

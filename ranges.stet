@@ -68,8 +68,8 @@ fn Plan.widest_ranges(self, reach: Reach, id: Size) -> Held {
 
   var held = Held { ids: [0; max_held], chances: [impossible(); max_held], count: 0 }
   for inner in reach.inside(id) {
-    visit = reach.visits[inner]
-    if visit.is_self_contained and visit.ways.are_both() and @chances[inner].is_range() {
+    finding = reach.findings[inner]
+    if finding.is_self_contained() and finding.ways.are_both() and @chances[inner].is_range() {
       held.offer(inner, @chances[inner])
     }
   }
