@@ -5,15 +5,14 @@
 // times add up where they would otherwise multiply.
 part of probability
 
-// Returns the chance of the step for the self-contained part itself.
-fn Plan.count_groups(edit self, whole: Step) -> Bounds {
-  proved require whole.end <= @size()
+// Counts the members that a tied part has left, and returns its chance.
+fn Plan.count_groups(edit self, take tally: Tally) -> Bounds {
+  proved require tally.end() <= @size()
 
   claim @size() == (old self).size()
   claim never panics
 
-  groups = @groups_of(whole)
-  var step = whole
+  groups = @groups_of(tally)
 
   // The largest group goes last, since by then only one entry of the tally is still wanted.
   for group_size in 1..=@shared_count {
@@ -22,21 +21,21 @@ fn Plan.count_groups(edit self, whole: Step) -> Bounds {
       if group.trailing_zeros() != bit or group.count_ones() != group_size { continue }
 
       prove has_bit(group, bit) by bits
-      counted = @gather(step, group)
-      @count_group(step, counted, group)
-      step = Step { ..step, counted }
+      counted = @gather(tally, group)
+      @count_group(tally, counted, group)
+      tally = Tally { ..tally, counted }
     }
   }
 
-  @tallies[whole.first + whole.needed - 1]
+  @counted_chance(tally)
 }
 
 // For each shared node, returns those of its group. That's none if no member depends on it.
-fn Plan.groups_of(self, step: Step) -> [Bits; max_shared] {
-  proved require step.end <= @size()
+fn Plan.groups_of(self, tally: Tally) -> [Bits; max_shared] {
+  proved require tally.end() <= @size()
 
   var groups: [Bits; max_shared] = [0; max_shared]
-  for member in @uncounted[step.first + step.counted..step.end] {
+  for member in @uncounted[tally.first + tally.counted..tally.end()] {
     var joined = @depends_on(@links[member])
     for bit in 0..@shared_count {
       if has_bit(joined, bit) { joined |= groups[bit] }
@@ -51,43 +50,43 @@ fn Plan.groups_of(self, step: Step) -> [Bits; max_shared] {
 }
 
 // Makes this group's members the next to be counted, and returns the count once they have been.
-fn Plan.gather(edit self, step: Step, group: Bits) -> Size {
-  proved require step.end <= @size()
+fn Plan.gather(edit self, tally: Tally, group: Bits) -> Size {
+  proved require tally.end() <= @size()
 
-  claim step.counted <= result <= step.end - step.first
+  claim tally.counted <= result <= tally.size
   claim @size() == (old self).size()
   claim never panics
 
-  var next = step.first + step.counted
-  for at in step.first + step.counted..step.end {
+  var next = tally.first + tally.counted
+  for at in tally.first + tally.counted..tally.end() {
     if (@depends_on(@links[@uncounted[at]]) & group) == 0 { continue }
     @uncounted.swap(at, next)
     next += 1
   }
 
-  next - step.first
+  next - tally.first
 }
 
-// Brings a step's tally up to its first `counted` members, the new ones of which are one group.
-fn Plan.count_group(edit self, step: Step, counted: Size, group: Bits) {
-  proved require step.end <= @size(), step.counted <= counted <= step.end - step.first
+// Brings a tally's entries up to its first `counted` members, the new ones of which are one group.
+fn Plan.count_group(edit self, tally: Tally, counted: Size, group: Bits) {
+  proved require tally.end() <= @size(), tally.counted <= counted <= tally.size
   proved require any bit in 0..@shared_count { has_bit(group, bit) }
 
   claim @size() == (old self).size()
   claim never panics
 
   (order, bit_count) = @by_work(group)
-  lowest = max(counted - step.spare() - 1, 0)
+  lowest = max(counted - tally.spare() - 1, 0)
 
   // Each bit takes a copy of the entries, so they may only fit in a few batches. Those go from the
   // top down, since an entry is worked out from the old ones below it.
   batch_size = @waiting.size / bit_count
-  var top = min(counted, step.needed)
+  var top = min(counted, tally.needed)
   while top > lowest {
     bottom = max(top - batch_size, lowest)
-    batch = Step { ..step, end: step.first + counted, needed: top, depends_on: group }
-    @blend_combinations(batch, bottom, order[..bit_count])
-    @tallies[step.first + bottom..step.first + top].copy_from(@reached[bottom..top])
+    batch = Batch { first: tally.first, from: tally.counted, to: counted, bottom, top }
+    @blend_combinations(batch, group, order[..bit_count])
+    @entries[tally.first + bottom..tally.first + top].copy_from(@reached[bottom..top])
     top = bottom
   }
 }
@@ -118,38 +117,38 @@ fn Plan.by_work(self, group: Bits) -> ([Bit; max_shared], Size) {
   (order, count)
 }
 
-// Counts the members that a step has left in each combination of these bits, and leaves the blend
-// of those tallies in `reached[lowest..step.needed]`.
-fn Plan.blend_combinations(edit self, step: Step, lowest: Size, order: [Bit]) {
-  proved require step.end <= @size(), lowest < step.needed, order.size <= max_shared
-  proved require order.size * (step.needed - lowest) <= @waiting.size
+// Counts a batch in each combination of a group's bits, which change in this order, and leaves the
+// blend of those entries in `reached[batch.bottom..batch.top]`.
+fn Plan.blend_combinations(edit self, batch: Batch, group: Bits, order: [Bit]) {
+  proved require batch.first + batch.to <= @size(), order.size <= max_shared
+  proved require order.size * (batch.top - batch.bottom) <= @waiting.size
 
   claim @size() == (old self).size()
   claim never panics
 
-  width = step.needed - lowest
-  var combination: Bits = 0, changed = step.depends_on
+  (bottom, width) = (batch.bottom, batch.top - batch.bottom)
+  var combination: Bits = 0, changed = group
   for _ in 0..1 << order.size {
     case = Case.combination(combination)
     for index in 0..@step_count {
       if (@steps[index].depends_on & changed) == 0 { continue }
-      @steps[index].chance = @finish(@steps[index], case)
+      @steps[index].chance = @count_rest(@steps[index].tally, case)
     }
 
-    // A tally waits for the one that differs from it by just that bit.
-    @count_rest(step, lowest, case)
+    // A combination's entries wait for those of the one that differs from it by just that bit.
+    @count_batch(batch, case)
     changed = 0
     for level, bit in order {
       changed |= only(bit)
       first = level * width
       if not has_bit(combination, bit) {
-        for j in 0..width { @waiting[first + j] = @reached[lowest + j] }
+        for j in 0..width { @waiting[first + j] = @reached[bottom + j] }
         break
       }
 
-      chance = @chance_of(@shared[bit].link, case)
+      chance = @link_chance(@shared[bit].link, case)
       for j in 0..width {
-        @reached[lowest + j] = chance.blend(@reached[lowest + j], @waiting[first + j])
+        @reached[bottom + j] = chance.blend(@reached[bottom + j], @waiting[first + j])
       }
     }
 

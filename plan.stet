@@ -26,16 +26,11 @@ type Link { source: Source, if_so: Bounds, if_not: Bounds }
 type Source = nothing | shared(Bit) | step(Size)
 
 // A part whose members have different sources, so that they have to be counted in each combination.
-// Its members are `first..end` of the system's, and those without a source are counted already.
 type Step {
-  first: Size,
-  end: Size,
-  needed: Size,
-  counted: Size,
+  tally: Tally,      // The members without a source are counted already.
   depends_on: Bits,  // Its chance stays the same while only other bits change.
-  chance: Bounds,
+  chance: Bounds,    // In the combination that's being tried.
 }
-  claim 1 <= @needed <= @end - @first and @counted <= @end - @first
 
 // Each list is as long as the workspace's size, and a question uses the start of it.
 type Plan {
@@ -45,23 +40,21 @@ type Plan {
   shared_count: Size,
   steps: List<Step>,  // A step comes after the ones that it depends on.
   step_count: Size,
-  uncounted: List<Size>,  // Up to a step's `end`, the ids of the members that have a source.
-  tallies: List<Bounds>,  // From a step's `first`, the tally of its other members.
-  reached: List<Bounds>,  // The tally that's being finished.
+  entries: List<Bounds>,  // In each tally's slots, its entries so far.
+  uncounted: List<Size>,  // In each tally's slots, from `counted` on, the members that are left.
+  reached: List<Bounds>,  // The entries of the batch that's being counted.
 
-  // The tallies that wait to be blended. It's longer by `max_shared`, so each bit has room.
+  // The entries that wait to be blended. It's longer by `max_shared`, so each bit has room.
   waiting: List<Bounds>,
 }
   claim @steps.size == @links.size and @uncounted.size == @links.size
-  claim @tallies.size == @links.size and @reached.size == @links.size
+  claim @entries.size == @links.size and @reached.size == @links.size
   claim @chances.size == @links.size and @waiting.size == @links.size + max_shared
   claim @step_count <= @links.size and @shared_count <= max_shared
   claim every link in @links { link.source.fits(@links.size) }
   claim every node in @shared { node.link.source.fits(@links.size) }
-  claim every step in @steps { step.end <= @links.size }
+  claim every step in @steps { step.tally.end() <= @links.size }
   claim every id in @uncounted { id < @links.size }
-
-fn Step.spare(self) -> Size { @end - @first - @needed }
 
 spec fn Source.fits(self, size: Int) -> Bool {
   if self is :step(index) { index < size } else { true }
@@ -78,7 +71,7 @@ fn Link.complement(self) -> Link {
 fn Plan.new(size: Size) -> Plan {
   claim result.size() == size
 
-  step = Step { first: 0, end: 1, needed: 1, counted: 0, depends_on: 0, chance: impossible() }
+  step = Step { tally: Tally { first: 0, size: 1, needed: 1 }, depends_on: 0, chance: impossible() }
   Plan {
     chances: List.filled(size, impossible()),
     links: List.filled(size, Link.to(:nothing)),
@@ -87,7 +80,7 @@ fn Plan.new(size: Size) -> Plan {
     steps: List.filled(size, step),
     step_count: 0,
     uncounted: List.filled(size, 0),
-    tallies: List.filled(size, impossible()),
+    entries: List.filled(size, impossible()),
     reached: List.filled(size, impossible()),
     waiting: List.filled(size + max_shared, impossible()),
   }
@@ -213,13 +206,13 @@ fn Plan.link_part(edit self, needed: Count, members: [Size], first: Size, is_top
   if needed == 0 { return Link.fixed(certain()) }
   if needed > members.size { return Link.fixed(impossible()) }
 
-  @tallies[first..first + needed].fill(impossible())
+  @entries[first..first + needed].fill(impossible())
   var counted = 0, depends_on: Bits = 0
   var source = Source.nothing, has_one_source = true
   for at, member in members {
     link = @links[member]
     if link.source is :nothing {
-      count_member(edit @tallies[first..first + needed], link.if_so, counted, members.size - needed)
+      count_member(edit @entries[first..first + needed], link.if_so, counted, members.size - needed)
       counted += 1
     } else {
       @uncounted[first + members.size - 1 - (at - counted)] = member
@@ -229,24 +222,16 @@ fn Plan.link_part(edit self, needed: Count, members: [Size], first: Size, is_top
     }
   }
 
-  step = Step {
-    first,
-    end: first + members.size,
-    needed,
-    counted,
-    depends_on,
-    chance: impossible(),
-  }
-
-  if source is :nothing { return Link.fixed(@tallies[first + needed - 1]) }
-  if is_top { return Link.fixed(@count_groups(step)) }
+  tally = Tally { first, size: members.size, needed, counted }
+  if source is :nothing { return Link.fixed(@counted_chance(tally)) }
+  if is_top { return Link.fixed(@count_groups(tally)) }
   if has_one_source {
-    if_so = @finish(step, :supposing(true))
-    return Link { source, if_so, if_not: @finish(step, :supposing(false)) }
+    if_so = @count_rest(tally, :supposing(true))
+    return Link { source, if_so, if_not: @count_rest(tally, :supposing(false)) }
   }
 
-  @add_work(depends_on, F64(members.size - counted) * F64(min(needed, step.spare() + 1)))
-  @steps[@step_count] = step
+  @add_work(depends_on, F64(members.size - counted) * F64(min(needed, tally.spare() + 1)))
+  @steps[@step_count] = Step { tally, depends_on, chance: impossible() }
   @step_count += 1
   Link.to(:step(@step_count - 1))
 }
@@ -261,64 +246,6 @@ fn Plan.depends_on(self, link: Link) -> Bits {
   }
 }
 
-// What's taken to happen: a whole combination, or just whether the one source in question does.
-type Case = combination(Bits) | supposing(Bool)
-
-// Counts the members that a step has left, and returns its chance.
-fn Plan.finish(edit self, step: Step, case: Case) -> Bounds {
-  proved require step.end <= @size()
-
-  claim @size() == (old self).size()
-  claim never panics
-
-  @count_rest(step, step.needed - 1, case)
-  @reached[step.needed - 1]
-}
-
-// Counts the members that a step has left, and leaves their tally in
-// `reached[lowest..step.needed]`.
-fn Plan.count_rest(edit self, step: Step, lowest: Size, case: Case) {
-  proved require step.end <= @size(), lowest < step.needed
-
-  claim @size() == (old self).size()
-  claim never panics
-
-  size = step.end - step.first
-  spare = size - lowest - 1
-  for j in max(step.counted - spare - 1, 0)..step.needed { @reached[j] = @tallies[step.first + j] }
-  for at in step.counted..size {
-    chance = @chance_of(@links[@uncounted[step.first + at]], case)
-    count_member(edit @reached[..step.needed], chance, at, spare)
-
-    // In most combinations, so many shared events happen that a wide part is soon decided.
-    if @reached[step.needed - 1].is_certain() { return }
-    if at >= spare and @reached[at - spare].is_impossible() { return }
-  }
-}
-
-fn Plan.chance_of(self, link: Link, case: Case) -> Bounds {
-  proved require link.source.fits(@size())
-
-  happens = match (case, link.source) {
-    (_, :nothing) => true
-    (:supposing(happens), _) => happens
-    (:combination(combination), :shared(bit)) => has_bit(combination, bit)
-    (:combination(_), :step(index)) => return @steps[index].chance.blend(link.if_so, link.if_not)
-  }
-
-  if happens { link.if_so } else { link.if_not }
-}
-
 fn only(bit: Bit) -> Bits { 1 << bit }
 
 fn has_bit(bits: Bits, bit: Bit) -> Bool { (bits & only(bit)) != 0 }
-
-// Counts one more member of a part that needs `reached.size` of them, and has `spare` more than
-// that. As in `tally`, reached[j] is the chance that more than j of those so far have happened.
-fn count_member(edit reached: [Bounds], chance: Bounds, at: Size, spare: Size) {
-  // A lower count can't catch up with the members that are left, and a higher one is still 0.
-  for j in reverse max(at - spare, 0)..min(at + 1, reached.size) {
-    one_fewer = if j == 0 { certain() } else { reached[j - 1] }
-    reached[j] = chance.blend(one_fewer, reached[j])
-  }
-}

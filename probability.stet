@@ -17,6 +17,7 @@ part asking
 part walk
 part reach
 part plan
+part tally
 part groups
 part ranges
 part proofs/blending
