@@ -5,8 +5,9 @@
 // times add up where they would otherwise multiply.
 part of probability
 
-// Counts the members that a tied part has left, and returns its chance.
-fn Plan.count_groups(edit self, take tally: Tally) -> Bounds {
+// Counts the members that a tied part has left, and returns its chance. In each group, any bits
+// that are in `change_least` change less often than the others.
+fn Plan.count_groups(edit self, take tally: Tally, change_least: Bits) -> Bounds {
   proved require tally.end() <= @size()
 
   claim @size() == (old self).size()
@@ -22,7 +23,7 @@ fn Plan.count_groups(edit self, take tally: Tally) -> Bounds {
 
       prove has_bit(group, bit) by bits
       counted = @gather(tally, group)
-      @count_group(tally, counted, group)
+      @count_group(tally, counted, group, change_least)
       tally = Tally { ..tally, counted }
     }
   }
@@ -68,14 +69,14 @@ fn Plan.gather(edit self, tally: Tally, group: Bits) -> Size {
 }
 
 // Brings a tally's entries up to its first `counted` members, the new ones of which are one group.
-fn Plan.count_group(edit self, tally: Tally, counted: Size, group: Bits) {
+fn Plan.count_group(edit self, tally: Tally, counted: Size, group: Bits, change_least: Bits) {
   proved require tally.end() <= @size(), tally.counted <= counted <= tally.size
   proved require any bit in 0..@shared_count { has_bit(group, bit) }
 
   claim @size() == (old self).size()
   claim never panics
 
-  (order, bit_count) = @by_work(group)
+  (order, bit_count) = @order_of(group, change_least)
   lowest = max(counted - tally.spare() - 1, 0)
 
   // Each bit takes a copy of the entries, so they may only fit in a few batches. Those go from the
@@ -91,10 +92,8 @@ fn Plan.count_group(edit self, tally: Tally, counted: Size, group: Bits) {
   }
 }
 
-// Lists a group's shared nodes from the one that should change most often, which is the one with
-// the least work. Each has to come before those that its chance depends on. It does, since they
-// have all of its work, and a tie goes to the higher bit.
-fn Plan.by_work(self, group: Bits) -> ([Bit; max_shared], Size) {
+// Lists a group's shared nodes, from the one that should change most often.
+fn Plan.order_of(self, group: Bits, change_least: Bits) -> ([Bit; max_shared], Size) {
   claim result.1 <= max_shared
   claim every bit in 0..@shared_count {
     if has_bit(group, bit) { result.1 > 0 }
@@ -105,7 +104,7 @@ fn Plan.by_work(self, group: Bits) -> ([Bit; max_shared], Size) {
     if not has_bit(group, bit) { continue }
 
     var at = count
-    while at > 0 and @shared[order[at - 1]].work >= @shared[bit].work {
+    while at > 0 and @changes_more_often(bit, order[at - 1], change_least) {
       order[at] = order[at - 1]
       at -= 1
     }
@@ -115,6 +114,14 @@ fn Plan.by_work(self, group: Bits) -> ([Bit; max_shared], Size) {
   }
 
   (order, count)
+}
+
+// The node with less work changes more often, apart from those in `change_least`, which go last
+// whatever their work. A node has to come before those that its chance depends on. It does, since
+// they have lower bits and all of its work, and are in `change_least` if it is.
+fn Plan.changes_more_often(self, bit: Bit, lower_bit: Bit, change_least: Bits) -> Bool {
+  if has_bit(change_least, lower_bit) { return true }
+  not has_bit(change_least, bit) and @shared[bit].work <= @shared[lower_bit].work
 }
 
 // Counts a batch in each combination of a group's bits, which change in this order, and leaves the

@@ -14,6 +14,7 @@ type Bits = u32
 
 type Shared {
   link: Link,        // Its own chance. Its users' links lead to its bit.
+  ways: Ways,        // How the tied part reaches it.
   depends_on: Bits,  // Itself, and whatever its chance depends on.
   work: F64,         // About how many blends it takes to redo the steps that depend on it.
 }
@@ -34,7 +35,7 @@ type Step {
 
 // Each list is as long as the workspace's size, and a question uses the start of it.
 type Plan {
-  chances: List<Bounds>,  // For each self-contained node that's been worked out.
+  chances: List<Bounds>,  // For each self-contained part that's been worked out.
   links: List<Link>,      // For each node.
   shared: [Shared; max_shared],
   shared_count: Size,
@@ -75,7 +76,12 @@ fn Plan.new(size: Size) -> Plan {
   Plan {
     chances: List.filled(size, impossible()),
     links: List.filled(size, Link.to(:nothing)),
-    shared: [Shared { link: Link.to(:nothing), depends_on: 0, work: 0.0 }; max_shared],
+    shared: [Shared {
+      link: Link.to(:nothing),
+      ways: Ways {},
+      depends_on: 0,
+      work: 0.0,
+    }; max_shared],
     shared_count: 0,
     steps: List.filled(size, step),
     step_count: 0,
@@ -120,8 +126,16 @@ fn Plan.combine_independent(edit self, system: System, id: Size) -> Bounds {
   }
 }
 
-// Works out a self-contained part, once `chances` has those of the ones inside it.
-fn Plan.chance_of_part(edit self, system: System, reach: Reach, id: Size) -> Bounds {
+// Works out a tied part for one outcome of its held ranges, once `chances` has the self-contained
+// parts inside it.
+fn Plan.chance_of_part(
+  edit self,
+  system: System,
+  reach: Reach,
+  id: Size,
+  held: Held,
+  outcome: HeldSet,
+) -> Bounds {
   proved require reach.size() == @size(), reach.can_plan(system, id)
 
   claim @size() == (old self).size()
@@ -136,7 +150,7 @@ fn Plan.chance_of_part(edit self, system: System, reach: Reach, id: Size) -> Bou
 
     finding = reach.findings[inner]
     link = if finding.is_self_contained() {
-      Link.fixed(@chances[inner])
+      Link.fixed(held.supposed_chance(inner, outcome) else @known_chance(system, inner))
     } else {
       @link_node(system, inner, is_top: false)
     }
@@ -158,15 +172,8 @@ fn Plan.share(edit self, link: Link, ways: Ways) -> Link {
   proved require link.source.fits(@size()), @shared_count < max_shared
 
   bit = @shared_count
-  @shared[bit] = Shared { link, depends_on: @depends_on(link) | only(bit), work: 0.0 }
+  @shared[bit] = Shared { link, ways, depends_on: @depends_on(link) | only(bit), work: 0.0 }
   @shared_count += 1
-
-  // A range that wasn't held may take a different end for each combination of the bits that change
-  // less often. So it widens the bounds least if it's the one that changes least.
-  if ways.are_both() and (link.if_so.is_range() or link.if_not.is_range()) {
-    @add_work(@shared[bit].depends_on, F64.infinity())
-  }
-
   Link.to(:shared(bit))
 }
 
@@ -224,7 +231,10 @@ fn Plan.link_part(edit self, needed: Count, members: [Size], first: Size, is_top
 
   tally = Tally { first, size: members.size, needed, counted }
   if source is :nothing { return Link.fixed(@counted_chance(tally)) }
-  if is_top { return Link.fixed(@count_groups(tally)) }
+  if is_top {
+    return Link.fixed(@count_groups(tally, change_least: @unheld_ranges()))
+  }
+
   if has_one_source {
     if_so = @count_rest(tally, :supposing(true))
     return Link { source, if_so, if_not: @count_rest(tally, :supposing(false)) }

@@ -162,7 +162,7 @@ internal inline fn Probability.of(chance: Magnitude) -> Probability {
 internal fn Probability.tail(self) -> Magnitude { Magnitude(exponent_in(@head), @fraction) }
 
 // Numbers the probabilities in order, with a half as 0. Each exponent has 2^63 of them.
-internal fn Probability.steps_from_half(self) -> i128 {
+internal fn Probability.position(self) -> i128 {
   below_half = (1 - i128(exponent_in(@head))) * i128(top_bit) - i128(@fraction)
   if @is_likely() { below_half } else { -below_half }
 }

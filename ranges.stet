@@ -1,22 +1,41 @@
-// Gives a range one true chance, even if more of it both raises and lowers the answer.
+// Keeps the bounds tight for ranges that are used both ways, where more of one both raises and
+// lowers the answer.
 //
 // `Bounds.blend` takes whichever end of a range pushes a bound further out. For a range that's only
 // used one way, that's always the same end. For one that's used both ways it can differ from one
-// combination to the next, and no true chance does that.
+// combination to the next, and no true chance does that. There are two remedies:
+// - A tied part holds its four widest to one chance each, by `extremes_of_part`.
+// - The rest may still widen the bounds, but are blended last to limit that, by `unheld_ranges`.
 part of probability
 
-// The most ranges used both ways that a self-contained part holds to one chance. Each may double
+// The most ranges used both ways that a tied part holds to one chance. Each may double
 // its time.
 const max_held = 4
 
-// A range that's no wider than this many steps can't change an answer's first 13 digits.
+// A range whose `width` is no more than this can't change an answer's first 13 digits.
 const negligible_width = 1 << 16
 
 // The first `count` of `ids` are self-contained nodes, from the widest down.
 type Held { ids: [Size; max_held], chances: [Bounds; max_held], count: Size }
   claim @count <= max_held
 
-// Works out a self-contained part. Its chance is linear in each range's, so it's least and greatest
+// Some of the held ranges, with a bit for each position in `Held`.
+type HeldSet = Int where 0 <= it < 1 << max_held
+
+fn has_position(set: HeldSet, at: Size) -> Bool {
+  proved require at < max_held
+
+  ((set >> at) & 1) == 1
+}
+
+// What a held range is supposed to be in one outcome, which is the set of those that happen. That's
+// none for any other node.
+inline fn Held.supposed_chance(self, id: Size, outcome: HeldSet) -> Bounds? {
+  at = try @ids[..@count].find(id)
+  if has_position(outcome, at) { certain() } else { impossible() }
+}
+
+// Works out a tied part. Its chance is linear in each range's, so it's least and greatest
 // where each of them is at one of its ends.
 fn Plan.extremes_of_part(edit self, system: System, reach: Reach, id: Size) -> Bounds {
   proved require reach.size() == @size(), reach.can_plan(system, id)
@@ -24,54 +43,45 @@ fn Plan.extremes_of_part(edit self, system: System, reach: Reach, id: Size) -> B
   claim @size() == (old self).size()
   claim never panics
 
-  for inner in reach.inside(id) { @chances[inner] = @known_chance(system, inner) }
-  held = @widest_ranges(reach, id)
-  if held.count == 0 { return @chance_of_part(system, reach, id) }
+  held = @widest_ranges(system, reach, id)
+  if held.count == 0 { return @chance_of_part(system, reach, id, held, outcome: 0) }
 
-  var outcomes = [impossible(); 1 << max_held]
+  var answers = [impossible(); 1 << max_held]
   for outcome in 0..1 << held.count {
-    for bit in 0..held.count {
-      @chances[held.ids[bit]] = if has_bit(u32(outcome), bit) { certain() } else { impossible() }
-    }
-
-    outcomes[outcome] = @chance_of_part(system, reach, id)
+    answers[outcome] = @chance_of_part(system, reach, id, held, outcome)
   }
 
-  var extremes = held.blend(outcomes, at_upper: 0)
-  for ends in 1..1 << held.count {
-    extremes = extremes.spanning(held.blend(outcomes, u32(ends)))
-  }
-
+  var extremes = held.blend(answers, at_upper: 0)
+  for at_upper in 1..1 << held.count { extremes = extremes.spanning(held.blend(answers, at_upper)) }
   extremes
 }
 
 // Blends the answers for each outcome of the ranges, with some at their upper ends and the rest at
 // their lower ones.
-fn Held.blend(self, take outcomes: [Bounds; 1 << max_held], at_upper: Bits) -> Bounds {
-  for bit in reverse 0..@count {
-    range = @chances[bit]
-    end = Bounds.exactly(if has_bit(at_upper, bit) { range.upper } else { range.lower })
-    for without in 0..1 << bit {
-      outcomes[without] = end.blend(outcomes[without + (1 << bit)], outcomes[without])
+fn Held.blend(self, take answers: [Bounds; 1 << max_held], at_upper: HeldSet) -> Bounds {
+  for at in reverse 0..@count {
+    range = @chances[at]
+    end = Bounds.exactly(if has_position(at_upper, at) { range.upper } else { range.lower })
+    for without in 0..1 << at {
+      answers[without] = end.blend(answers[without + (1 << at)], answers[without])
     }
   }
 
-  outcomes[0]
+  answers[0]
 }
 
 // Bounds don't say whether they're a range or one number that's been rounded, so this takes those
 // that rounding explains least.
-fn Plan.widest_ranges(self, reach: Reach, id: Size) -> Held {
-  proved require reach.size() == @size(), id < @size()
-
-  claim every held in result.ids { held < @size() }
+fn Plan.widest_ranges(self, system: System, reach: Reach, id: Size) -> Held {
+  proved require reach.size() == @size(), reach.can_plan(system, id)
 
   var held = Held { ids: [0; max_held], chances: [impossible(); max_held], count: 0 }
   for inner in reach.inside(id) {
     finding = reach.findings[inner]
-    if finding.is_self_contained() and finding.ways.are_both() and @chances[inner].is_range() {
-      held.offer(inner, @chances[inner])
-    }
+    if not (finding.is_self_contained() and finding.ways.are_both()) { continue }
+
+    chance = @known_chance(system, inner)
+    if chance.is_range() { held.offer(inner, chance) }
   }
 
   held
@@ -89,12 +99,26 @@ fn Held.offer(edit self, id: Size, chance: Bounds) {
   @count = min(@count + 1, max_held)
 }
 
+// The shared nodes that are still ranges and are used both ways, with those that they depend on.
+// Each may take a different end for each combination of the bits that change less often. So they
+// widen the bounds least if they're the ones that change least.
+fn Plan.unheld_ranges(self) -> Bits {
+  var bits: Bits = 0
+  for node in @shared[..@shared_count] {
+    if node.ways.are_both() and (node.link.if_so.is_range() or node.link.if_not.is_range()) {
+      bits |= node.depends_on
+    }
+  }
+
+  bits
+}
+
 fn Bounds.is_range(self) -> Bool { @width() > negligible_width }
 
-// How many steps it is from the lower bound to the upper, where a step is to the next probability.
-fn Bounds.width(self) -> i128 { @upper.steps_from_half() - @lower.steps_from_half() }
+// How many gaps between neighboring probabilities there are from the lower bound to the upper.
+fn Bounds.width(self) -> i128 { @upper.position() - @lower.position() }
 
-// Reading a decimal or taking a power rounds by more steps the larger the result's exponent is, so
+// Reading a decimal or taking a power rounds by more gaps the larger the result's exponent is, so
 // this allows for that.
 fn Bounds.scaled_width(self) -> i128 {
   @width() / (1 + min(@lower.tail().exponent.abs(), @upper.tail().exponent.abs()))
