@@ -63,10 +63,8 @@ pub fn System.chance_of(self, name: Str, edit workspace: Workspace) -> Bounds fa
   if most_shared > max_shared { fail :too_many_shared(most_shared) }
 
   for id in workspace.reach.parts() {
-    workspace.plan.chances[id] = match workspace.reach.findings[id].kind {
-      :independent => workspace.plan.combine_independent(self, id)
-      :tied => workspace.plan.extremes_of_part(self, workspace.reach, id)
-      :open => continue
+    if workspace.reach.findings[id].is_self_contained() {
+      workspace.plan.work_out(self, workspace.reach, id)
     }
   }
 

@@ -1,4 +1,4 @@
-// Counts the members of a self-contained part, a group at a time.
+// Counts the members of a tied part, a group at a time.
 //
 // Members are in the same group if they depend on the same shared node, or are joined by others
 // that do. Groups are independent, so each one's combinations are tried by themselves, and their
@@ -36,7 +36,7 @@ fn Plan.groups_of(self, tally: Tally) -> [Bits; max_shared] {
   proved require tally.end() <= @size()
 
   var groups: [Bits; max_shared] = [0; max_shared]
-  for member in @uncounted[tally.first + tally.counted..tally.end()] {
+  for member in @members_left(tally) {
     var joined = @depends_on(@links[member])
     for bit in 0..@shared_count {
       if has_bit(joined, bit) { joined |= groups[bit] }

@@ -1,9 +1,31 @@
 // Works out the chance of a self-contained part, from those of the ones inside it.
 //
-// Once it's decided whether each shared node happens, the members of every part are independent. So
-// groups.stet counts them for each combination of those, and blends the tallies. There can be a
-// million combinations, so whatever is the same in all of them is worked out beforehand.
+// Once it's decided whether each shared node of a tied part happens, the members of every part are
+// independent. So groups.stet counts them for each combination of those, and blends the tallies.
+// There can be a million combinations, so this links each node inside the part to what it depends
+// on, and works out beforehand whatever is the same in all of them.
 part of probability
+
+// How a node's chance is found.
+type Formula = known(Bounds) | complement(Size) | count(Tally)
+
+// A part that needs none of its members, or more than it has, is as well known as an event.
+inline fn System.formula_of(self, id: Size) -> Formula {
+  proved require id < @nodes.size
+
+  members = @members_of(id)
+  match @nodes[id].rule {
+    :event(chance) => :known(chance)
+    :complement => :complement(members[0])
+    :at_least(0) => :known(certain())
+    :at_least(needed) if needed > members.size => :known(impossible())
+    :at_least(needed) => :count(Tally { first: @nodes[id].first, size: members.size, needed })
+  }
+}
+
+spec fn System.is_tally_of(self, id: Int, tally: Tally) -> Bool {
+  0 <= id < @nodes.size and tally.first == @nodes[id].first and tally.end() == @nodes[id].end
+}
 
 // A combination has a bit for each shared node, which is set if it happens. A later node has a
 // higher bit, and its chance may depend on lower ones.
@@ -101,41 +123,31 @@ inline fn Plan.known_chance(self, system: System, id: Size) -> Bounds {
   if system.nodes[id].rule is :event(chance) { chance } else { @chances[id] }
 }
 
-// Works out a part whose members are independent, which takes no plan.
-fn Plan.combine_independent(edit self, system: System, id: Size) -> Bounds {
-  proved require system.fits(id, @size())
+// Works out a self-contained part, once `chances` has those that are beneath it.
+fn Plan.work_out(edit self, system: System, reach: Reach, id: Size) {
+  proved require reach.size() == @size(), reach.can_plan(system, id)
 
   claim @size() == (old self).size()
   claim never panics
 
-  members = system.members_of(id)
-  match system.nodes[id].rule {
-    :event(chance) => chance
-    :complement => @known_chance(system, members[0]).complement()
-    :at_least(0) => certain()
-    :at_least(needed) if needed > members.size => impossible()
-    :at_least(needed) => {
-      @reached[..needed].fill(impossible())
-      for at, member in members {
-        chance = @known_chance(system, member)
-        count_member(edit @reached[..needed], chance, at, members.size - needed)
-      }
-
-      @reached[needed - 1]
-    }
+  is_tied = reach.findings[id].kind is :tied
+  @chances[id] = match system.formula_of(id) {
+    :known(chance) => chance
+    :complement(member) => @known_chance(system, member).complement()  // One member can't be tied.
+    :count(tally) if is_tied => @extremes_of_part(system, reach, id, tally)
+    :count(tally) => @count_independent(system, id, tally)
   }
 }
 
-// Works out a tied part for one outcome of its held ranges, once `chances` has the self-contained
-// parts inside it.
-fn Plan.chance_of_part(
+// Links the nodes inside a tied part, for one outcome of its held ranges.
+fn Plan.link_inside(
   edit self,
   system: System,
   reach: Reach,
   id: Size,
   held: Held,
   outcome: HeldSet,
-) -> Bounds {
+) {
   proved require reach.size() == @size(), reach.can_plan(system, id)
 
   claim @size() == (old self).size()
@@ -149,10 +161,9 @@ fn Plan.chance_of_part(
       <= max_shared
 
     finding = reach.findings[inner]
-    link = if finding.is_self_contained() {
-      Link.fixed(held.supposed_chance(inner, outcome) else @known_chance(system, inner))
-    } else {
-      @link_node(system, inner, is_top: false)
+    link = match held.supposed_chance(inner, outcome) {
+      some(chance) => Link.fixed(chance)
+      none => @link_node(system, inner, finding)
     }
 
     // A shared node that's sure, as a held range is, has no second case to try.
@@ -163,8 +174,60 @@ fn Plan.chance_of_part(
       link
     }
   }
+}
 
-  @link_node(system, id, is_top: true).if_so
+// Returns the link for a node's own chance, once its members have theirs.
+fn Plan.link_node(edit self, system: System, id: Size, finding: Finding) -> Link {
+  proved require system.fits(id, @size()), @step_count < @size()
+
+  claim @size() == (old self).size() and @step_count <= old @step_count + 1
+  claim @shared_count == old @shared_count and result.source.fits(@size())
+  claim never panics
+
+  match system.formula_of(id) {
+    :known(chance) => Link.fixed(chance)
+    _ if finding.is_self_contained() => Link.fixed(@chances[id])
+    :complement(member) => @links[member].complement()
+    :count(tally) => @link_tally(@count_fixed(tally, system.members_of(id)))
+  }
+}
+
+// Returns the link for a part whose fixed members have been counted. It only takes a step if the
+// others have different sources.
+fn Plan.link_tally(edit self, tally: Tally) -> Link {
+  proved require tally.end() <= @size(), @step_count < @size()
+
+  claim @size() == (old self).size() and @step_count <= old @step_count + 1
+  claim @shared_count == old @shared_count and result.source.fits(@size())
+  claim never panics
+
+  if tally.counted == tally.size { return Link.fixed(@counted_chance(tally)) }
+
+  source = @links[@members_left(tally)[0]].source
+  if @members_left(tally).any(member => @links[member].source != source) { return @add_step(tally) }
+
+  if_so = @count_rest(tally, :supposing(true))
+  Link { source, if_so, if_not: @count_rest(tally, :supposing(false)) }
+}
+
+// Has a part counted again in each combination, and returns the link for its users.
+fn Plan.add_step(edit self, tally: Tally) -> Link {
+  proved require tally.end() <= @size(), @step_count < @size()
+
+  claim @size() == (old self).size() and @step_count == old @step_count + 1
+  claim @shared_count == old @shared_count and result.source.fits(@size())
+
+  var depends_on: Bits = 0
+  for member in @members_left(tally) { depends_on |= @depends_on(@links[member]) }
+
+  work = F64(tally.size - tally.counted) * F64(min(tally.needed, tally.spare() + 1))
+  for bit in 0..@shared_count {
+    if has_bit(depends_on, bit) { @shared[bit].work += work }
+  }
+
+  @steps[@step_count] = Step { tally, depends_on, chance: impossible() }
+  @step_count += 1
+  Link.to(:step(@step_count - 1))
 }
 
 // Gives a shared node a bit, and returns the link for its users.
@@ -175,75 +238,6 @@ fn Plan.share(edit self, link: Link, ways: Ways) -> Link {
   @shared[bit] = Shared { link, ways, depends_on: @depends_on(link) | only(bit), work: 0.0 }
   @shared_count += 1
   Link.to(:shared(bit))
-}
-
-fn Plan.add_work(edit self, bits: Bits, work: F64) {
-  claim @size() == (old self).size()
-
-  for bit in 0..@shared_count {
-    if has_bit(bits, bit) { @shared[bit].work += work }
-  }
-}
-
-// The top node is the self-contained part itself. Its link has no source, since nothing else uses
-// the shared nodes.
-fn Plan.link_node(edit self, system: System, id: Size, is_top: Bool) -> Link {
-  proved require system.fits(id, @size()), is_top or @step_count < @size()
-
-  claim @size() == (old self).size() and @step_count <= old @step_count + 1
-  claim @shared_count == old @shared_count and result.source.fits(@size())
-  claim never panics
-
-  match system.nodes[id].rule {
-    :event(chance) => Link.fixed(chance)
-    :complement => @links[system.members_of(id)[0]].complement()
-    :at_least(needed) => @link_part(needed, system.members_of(id), system.nodes[id].first, is_top)
-  }
-}
-
-// Returns the link for at least `needed` of these members, and adds a step if it takes one.
-fn Plan.link_part(edit self, needed: Count, members: [Size], first: Size, is_top: Bool) -> Link {
-  proved require first + members.size <= @size(), is_top or @step_count < @size()
-  proved require every member in members { member < @size() }
-
-  claim @size() == (old self).size() and @step_count <= old @step_count + 1
-  claim @shared_count == old @shared_count and result.source.fits(@size())
-  claim never panics
-
-  if needed == 0 { return Link.fixed(certain()) }
-  if needed > members.size { return Link.fixed(impossible()) }
-
-  @entries[first..first + needed].fill(impossible())
-  var counted = 0, depends_on: Bits = 0
-  var source = Source.nothing, has_one_source = true
-  for at, member in members {
-    link = @links[member]
-    if link.source is :nothing {
-      count_member(edit @entries[first..first + needed], link.if_so, counted, members.size - needed)
-      counted += 1
-    } else {
-      @uncounted[first + members.size - 1 - (at - counted)] = member
-      depends_on |= @depends_on(link)
-      if source is not :nothing and source != link.source { has_one_source = false }
-      source = link.source
-    }
-  }
-
-  tally = Tally { first, size: members.size, needed, counted }
-  if source is :nothing { return Link.fixed(@counted_chance(tally)) }
-  if is_top {
-    return Link.fixed(@count_groups(tally, change_least: @unheld_ranges()))
-  }
-
-  if has_one_source {
-    if_so = @count_rest(tally, :supposing(true))
-    return Link { source, if_so, if_not: @count_rest(tally, :supposing(false)) }
-  }
-
-  @add_work(depends_on, F64(members.size - counted) * F64(min(needed, tally.spare() + 1)))
-  @steps[@step_count] = Step { tally, depends_on, chance: impossible() }
-  @step_count += 1
-  Link.to(:step(@step_count - 1))
 }
 
 fn Plan.depends_on(self, link: Link) -> Bits {

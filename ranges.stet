@@ -37,18 +37,24 @@ inline fn Held.supposed_chance(self, id: Size, outcome: HeldSet) -> Bounds? {
 
 // Works out a tied part. Its chance is linear in each range's, so it's least and greatest
 // where each of them is at one of its ends.
-fn Plan.extremes_of_part(edit self, system: System, reach: Reach, id: Size) -> Bounds {
-  proved require reach.size() == @size(), reach.can_plan(system, id)
+fn Plan.extremes_of_part(
+  edit self,
+  system: System,
+  reach: Reach,
+  id: Size,
+  tally: Tally,
+) -> Bounds {
+  proved require reach.size() == @size(), reach.can_plan(system, id), system.is_tally_of(id, tally)
 
   claim @size() == (old self).size()
   claim never panics
 
   held = @widest_ranges(system, reach, id)
-  if held.count == 0 { return @chance_of_part(system, reach, id, held, outcome: 0) }
-
   var answers = [impossible(); 1 << max_held]
   for outcome in 0..1 << held.count {
-    answers[outcome] = @chance_of_part(system, reach, id, held, outcome)
+    @link_inside(system, reach, id, held, outcome)
+    started = @count_fixed(tally, system.members_of(id))
+    answers[outcome] = @count_groups(started, change_least: @unheld_ranges())
   }
 
   var extremes = held.blend(answers, at_upper: 0)

@@ -26,6 +26,58 @@ fn Tally.rest(self) -> Batch {
 // What's taken to happen: a whole combination, or just whether the one source in question does.
 type Case = combination(Bits) | supposing(Bool)
 
+// Returns the chance of a part whose members are independent, which takes no links.
+fn Plan.count_independent(edit self, system: System, id: Size, tally: Tally) -> Bounds {
+  proved require system.fits(id, @size()), tally.end() <= @size()
+
+  claim @size() == (old self).size()
+  claim never panics
+
+  @reached[..tally.needed].fill(impossible())
+  for at, member in system.members_of(id) {
+    chance = @known_chance(system, member)
+    count_member(edit @reached[..tally.needed], chance, at, tally.spare())
+  }
+
+  @reached[tally.needed - 1]
+}
+
+// Counts the members whose chance is the same in every combination, and lists the others as left.
+fn Plan.count_fixed(edit self, tally: Tally, members: [Size]) -> Tally {
+  proved require tally.end() <= @size(), members.size == tally.size
+  proved require every member in members { member < @size() }
+
+  claim @size() == (old self).size() and result.end() <= @size()
+  claim @step_count == old @step_count and @shared_count == old @shared_count
+  claim never panics
+
+  edit entries = @entries[tally.first..tally.first + tally.needed]
+  entries.fill(impossible())
+
+  // A member that's left goes in the slot for the position at which it will be counted. Those
+  // follow the fixed members, whose number isn't known yet, so they're filled from the last one
+  // down.
+  var counted = 0, slot = tally.end()
+  for member in members {
+    link = @links[member]
+    if link.source is :nothing {
+      count_member(edit entries, link.if_so, counted, tally.spare())
+      counted += 1
+    } else {
+      slot -= 1
+      @uncounted[slot] = member
+    }
+  }
+
+  Tally { ..tally, counted }
+}
+
+inline fn Plan.members_left(self, tally: Tally) -> [Size] {
+  proved require tally.end() <= @size()
+
+  @uncounted[tally.first + tally.counted..tally.end()]
+}
+
 // The chance of a part whose members have all been counted.
 fn Plan.counted_chance(self, tally: Tally) -> Bounds {
   proved require tally.end() <= @size()
