@@ -87,5 +87,6 @@ fn System.members_of(self, id: Size) -> [Size] {
 
   claim every member in result { member < id and @nodes[member].end <= @nodes[id].end }
 
-  @members[@nodes[id].first..@nodes[id].end]
+  node = @nodes[id]
+  @members[node.first..node.end]
 }

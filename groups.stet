@@ -7,13 +7,14 @@ part of probability
 
 // Counts the members that a tied part has left, and returns its chance. In each group, any bits
 // that are in `change_least` change less often than the others.
-fn Plan.count_groups(edit self, take tally: Tally, change_least: Bits) -> Bounds {
-  proved require tally.end() <= @size()
+fn Plan.count_groups(edit self, start: Tally, change_least: Bits) -> Bounds {
+  proved require start.end() <= @size()
 
   claim @size() == (old self).size()
   claim never panics
 
-  groups = @groups_of(tally)
+  groups = @groups_of(start)
+  var tally = start
 
   // The largest group goes last, since by then only one entry of the tally is still wanted.
   for group_size in 1..=@shared_count {

@@ -117,51 +117,49 @@ fn Reach.find(edit self, system: System, asked: Size) {
   (@insides.size, @pending.size) = (0, 0)
   for at in 0..@walk.parts.size {
     id = @walk.parts.slots[at]
-    if @is_tied(system, id) { @findings[id].kind = :tied }
-    @place_members(system, id)
-    if @is_decided(system, id) { @findings[id].role = :decided }
+    members = system.members_of(id)
+    if @findings[id].kind is :open {
+      @place_all(system, members)
+      @place(id)
+    } else if not @are_independent(members) {
+      @findings[id].kind = :tied
+      @place_all(system, members)
+      @close(system, id)
+      @find_ways(system, id)
+    }
+
+    if @is_decided(id, members) { @findings[id].role = :decided }
   }
 }
 
-// A member that's open shares something with another, since the part itself is self-contained.
-fn Reach.is_tied(self, system: System, id: Size) -> Bool {
-  proved require system.fits(id, @size())
+// Whether the members of a self-contained part are independent. If one is open, then something
+// beneath it is also beneath another.
+fn Reach.are_independent(self, members: [Size]) -> Bool {
+  proved require every member in members { member < @size() }
 
-  @findings[id].is_self_contained() and system.members_of(id).any(member => {
-    @findings[member].role is :shared or @findings[member].kind is :open
-  })
+  members.all(
+    member => @findings[member].kind is not :open and @findings[member].role is not :shared
+  )
 }
 
 // What's shared inside a tied part isn't decided for the part above.
-fn Reach.is_decided(self, system: System, id: Size) -> Bool {
-  proved require system.fits(id, @size())
+fn Reach.is_decided(self, id: Size, members: [Size]) -> Bool {
+  proved require id < @size(), every member in members { member < @size() }
 
-  system.members_of(id).all(member => @findings[member].role is not :used_once)
-    and @shared_count(id) == 0
+  members.all(member => @findings[member].role is not :used_once) and @shared_count(id) == 0
 }
 
-// Puts a part's members inside the nearest tied part, which is this one or one above it. An open
-// part follows its members there.
-fn Reach.place_members(edit self, system: System, id: Size) {
-  proved require @is_about(system), @has_room(), system.fits(id, @size())
+inline fn Reach.place_all(edit self, system: System, ids: [Size]) {
+  proved require @is_about(system), @has_room(), every id in ids { system.fits(id, @size()) }
 
   claim @size() == (old self).size() and identical(@walk, old @walk)
   claim @is_about(system) and @has_room()
   claim never panics
 
-  kind = @findings[id].kind
-  if kind is :independent { return }
-  for member in system.members_of(id) {
+  for id in ids {
     invariant @size() == (old self).size() and @is_about(system) and @has_room()
 
-    @place(member)
-  }
-
-  if kind is :open {
     @place(id)
-  } else {
-    @close(system, id)
-    @find_ways(system, id)
   }
 }
 

@@ -43,7 +43,7 @@ fn Plan.count_independent(edit self, system: System, id: Size, tally: Tally) -> 
 }
 
 // Counts the members whose chance is the same in every combination, and lists the others as left.
-fn Plan.count_fixed(edit self, tally: Tally, members: [Size]) -> Tally {
+inline fn Plan.count_fixed(edit self, tally: Tally, members: [Size]) -> Tally {
   proved require tally.end() <= @size(), members.size == tally.size
   proved require every member in members { member < @size() }
 
@@ -97,14 +97,16 @@ fn Plan.count_rest(edit self, tally: Tally, case: Case) -> Bounds {
 }
 
 // Counts a batch in one case, and leaves its entries in `reached[batch.bottom..batch.top]`.
-fn Plan.count_batch(edit self, batch: Batch, case: Case) {
+inline fn Plan.count_batch(edit self, batch: Batch, case: Case) {
   proved require batch.first + batch.to <= @size()
 
   claim @size() == (old self).size()
   claim never panics
 
   spare = batch.to - batch.bottom - 1
-  for j in max(batch.from - spare - 1, 0)..batch.top { @reached[j] = @entries[batch.first + j] }
+  entries = @entries[batch.first..batch.first + batch.top]
+  edit reached = @reached[..batch.top]
+  for j in max(batch.from - spare - 1, 0)..batch.top { reached[j] = entries[j] }
   for at in batch.from..batch.to {
     chance = @link_chance(@links[@uncounted[batch.first + at]], case)
     count_member(edit @reached[..batch.top], chance, at, spare)
