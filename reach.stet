@@ -44,9 +44,13 @@ type Reach {
 
   pending: IdList,  // A stack of the nodes that are inside a tied part which is still to come.
 }
-  claim @walk.size() == @findings.size
+  claim @walk.size() == @findings.size and are_sized_for(@findings, @findings.size)
   claim @insides.room() == @findings.size and @pending.room() == @findings.size
-  claim every finding in @findings { finding.end <= @findings.size }
+
+// Whether there's a finding for each node of a workspace, and none of them points past its lists.
+spec fn are_sized_for(findings: [Finding], size: Int) -> Bool {
+  findings.size == size and every finding in findings { finding.end <= size }
+}
 
 fn Reach.new(size: Size) -> Reach {
   claim result.size() == size
@@ -116,19 +120,38 @@ fn Reach.find(edit self, system: System, asked: Size) {
   @walk.run(system, asked, edit @findings)
   (@insides.size, @pending.size) = (0, 0)
   for at in 0..@walk.parts.size {
+    invariant @size() == (old self).size() and @is_about(system) and @has_room()
+
     id = @walk.parts.slots[at]
     members = system.members_of(id)
-    if @findings[id].kind is :open {
-      @place_all(system, members)
-      @place(id)
-    } else if not @are_independent(members) {
-      @findings[id].kind = :tied
-      @place_all(system, members)
-      @close(system, id)
-      @find_ways(system, id)
-    }
-
+    @place_members(system, id, members)
     if @is_decided(id, members) { @findings[id].role = :decided }
+  }
+}
+
+// Puts a part's members inside the nearest tied part, which is this one or one above it. Members
+// that are independent aren't put anywhere.
+fn Reach.place_members(edit self, system: System, id: Size, members: [Size]) {
+  proved require @is_about(system), @has_room(), system.fits(id, @size())
+  proved require every member in members { system.fits(member, @size()) }
+
+  claim @size() == (old self).size() and identical(@walk, old @walk)
+  claim @is_about(system) and @has_room()
+  claim never panics
+
+  is_open = @findings[id].kind is :open
+  if not is_open and @are_independent(members) { return }
+  for member in members {
+    invariant @size() == (old self).size() and @is_about(system) and @has_room()
+
+    @place(member)
+  }
+
+  if is_open {
+    @place(id)
+  } else {
+    @close(system, id)
+    @find_ways(system, id)
   }
 }
 
@@ -137,9 +160,7 @@ fn Reach.find(edit self, system: System, asked: Size) {
 fn Reach.are_independent(self, members: [Size]) -> Bool {
   proved require every member in members { member < @size() }
 
-  members.all(
-    member => @findings[member].kind is not :open and @findings[member].role is not :shared
-  )
+  not members.any(member => @findings[member].kind is :open or @findings[member].role is :shared)
 }
 
 // What's shared inside a tied part isn't decided for the part above.
@@ -147,20 +168,6 @@ fn Reach.is_decided(self, id: Size, members: [Size]) -> Bool {
   proved require id < @size(), every member in members { member < @size() }
 
   members.all(member => @findings[member].role is not :used_once) and @shared_count(id) == 0
-}
-
-inline fn Reach.place_all(edit self, system: System, ids: [Size]) {
-  proved require @is_about(system), @has_room(), every id in ids { system.fits(id, @size()) }
-
-  claim @size() == (old self).size() and identical(@walk, old @walk)
-  claim @is_about(system) and @has_room()
-  claim never panics
-
-  for id in ids {
-    invariant @size() == (old self).size() and @is_about(system) and @has_room()
-
-    @place(id)
-  }
 }
 
 // Has a node wait for the tied part that it's inside.
@@ -174,8 +181,8 @@ fn Reach.place(edit self, id: Size) {
   @pending.push(id)
 }
 
-// Gives a tied part the nodes that have been waiting for it, which are those that the walk finished
-// after it started the part.
+// Marks a part as tied, and gives it the nodes that have been waiting for it. Those are the ones
+// that the walk finished after it started the part.
 fn Reach.close(edit self, system: System, id: Size) {
   proved require @is_about(system), @has_room(), system.fits(id, @size())
 
@@ -189,7 +196,7 @@ fn Reach.close(edit self, system: System, id: Size) {
 
   (first, end) = (@insides.size, @insides.size + @pending.size - bottom)
   @insides.slots[first..end].copy_from(@pending.slots[bottom..@pending.size])
-  (@findings[id].first, @findings[id].end) = (first, end)
+  @findings[id] = Finding { ..@findings[id], kind: :tied, first, end }
   (@insides.size, @pending.size) = (end, bottom)
 }
 

@@ -64,12 +64,18 @@ spec fn IdList.fits(self, system: System) -> Bool {
   every at in 0..@size { system.fits(@slots[at], @room()) }
 }
 
+// Whether these nodes have nothing listed inside them yet.
+spec fn IdList.are_unclosed(self, findings: [Finding]) -> Bool {
+  @room() == findings.size and every at in 0..@size { findings[@slots[at]].end == 0 }
+}
+
 // Gives each node that's reached a new finding, with what the walk shows: whether it's shared, and
 // whether it's open.
 fn Walk.run(edit self, system: System, asked: Size, edit findings: [Finding]) {
-  proved require system.fits(asked, @size()), findings.size == @size()
+  proved require system.fits(asked, @size()), are_sized_for(findings, @size())
 
   claim @size() == (old self).size() and @parts.fits(system)
+  claim are_sized_for(findings, @size()) and @parts.are_unclosed(findings)
   claim never panics
 
   @go_depth_first(system, asked, edit findings)
@@ -78,15 +84,16 @@ fn Walk.run(edit self, system: System, asked: Size, edit findings: [Finding]) {
 
 // This is a loop, since a chain of parts can be deeper than the stack.
 fn Walk.go_depth_first(edit self, system: System, asked: Size, edit findings: [Finding]) {
-  proved require system.fits(asked, @size()), findings.size == @size()
+  proved require system.fits(asked, @size()), are_sized_for(findings, @size())
 
   claim @size() == (old self).size() and @parts.fits(system)
+  claim are_sized_for(findings, @size()) and @parts.are_unclosed(findings)
   claim never panics
 
   (@finished.size, @parts.size, @path.size) = (0, 0, 0)
   @meet(system, asked, edit findings)
   while @path.size > 0 {
-    invariant @size() == (old self).size() and @is_walking(system)
+    invariant @size() == (old self).size() and @is_walking(system, findings)
 
     // Each pass finishes a node, goes down to an earlier one, or passes a member.
     decreases (@size() - @finished.size, @deepest(), @left_to_walk(system))
@@ -106,8 +113,11 @@ fn Walk.go_depth_first(edit self, system: System, asked: Size, edit findings: [F
 }
 
 // The path leads down from the node that's asked about, and no node is finished twice.
-spec fn Walk.is_walking(self, system: System) -> Bool {
-  @parts.size <= @finished.size
+spec fn Walk.is_walking(self, system: System, findings: [Finding]) -> Bool {
+  are_sized_for(findings, @size())
+    and @parts.are_unclosed(findings)
+    and @path.are_unclosed(findings)
+    and @parts.size <= @finished.size
     and @parts.fits(system)
     and (every at in 0..@finished.size { @visits[@finished.slots[at]].finished == at })
     and (every at in 0..@path.size {
@@ -131,10 +141,10 @@ spec fn Walk.left_to_walk(self, system: System) -> Int {
 }
 
 inline fn Walk.meet(edit self, system: System, id: Size, edit findings: [Finding]) {
-  proved require @is_walking(system), system.fits(id, @size()), findings.size == @size()
+  proved require @is_walking(system, findings), system.fits(id, @size())
   proved require if @path.size > 0 { id < @deepest() }
 
-  claim @size() == (old self).size() and @is_walking(system)
+  claim @size() == (old self).size() and @is_walking(system, findings)
 
   now = @finished.size
   if @has_finished(id) {
@@ -176,6 +186,8 @@ fn Walk.has_finished(self, id: Size) -> Bool {
 // already cover whatever is beneath them.
 fn Walk.find_open_parts(edit self, system: System, edit findings: [Finding]) {
   proved require @parts.fits(system), findings.size == @size()
+
+  claim every id, finding in findings { finding.end == (old findings)[id].end }
 
   for id in @parts.items() {
     visit = @visits[id]
