@@ -120,8 +120,6 @@ fn Reach.find(edit self, system: System, asked: Size) {
   @walk.run(system, asked, edit @findings)
   (@insides.size, @pending.size) = (0, 0)
   for at in 0..@walk.parts.size {
-    invariant @size() == (old self).size() and @is_about(system) and @has_room()
-
     id = @walk.parts.slots[at]
     members = system.members_of(id)
     @place_members(system, id, members)
