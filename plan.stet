@@ -6,33 +6,16 @@
 // on, and works out beforehand whatever is the same in all of them.
 part of probability
 
-// How a node's chance is found.
-type Formula = known(Bounds) | complement(Size) | count(Tally)
-
-// A part that needs none of its members, or more than it has, is as well known as an event.
-inline fn System.formula_of(self, id: Size) -> Formula {
-  proved require id < @nodes.size
-
-  members = @members_of(id)
-  match @nodes[id].rule {
-    :event(chance) => :known(chance)
-    :complement => :complement(members[0])
-    :at_least(0) => :known(certain())
-    :at_least(needed) if needed > members.size => :known(impossible())
-    :at_least(needed) => :count(Tally { first: @nodes[id].first, size: members.size, needed })
-  }
-}
-
-spec fn System.is_tally_of(self, id: Int, tally: Tally) -> Bool {
-  0 <= id < @nodes.size and tally.first == @nodes[id].first and tally.end() == @nodes[id].end
-}
-
 // A combination has a bit for each shared node, which is set if it happens. A later node has a
 // higher bit, and its chance may depend on lower ones.
 type Bit = Int where 0 <= it < max_shared
 
 // A set of shared nodes, such as those that happen in a combination.
 type Bits = u32
+
+fn only(bit: Bit) -> Bits { 1 << bit }
+
+fn has_bit(bits: Bits, bit: Bit) -> Bool { (bits & only(bit)) != 0 }
 
 type Shared {
   link: Link,        // Its own chance. Its users' links lead to its bit.
@@ -94,16 +77,12 @@ fn Link.complement(self) -> Link {
 fn Plan.new(size: Size) -> Plan {
   claim result.size() == size
 
+  node = Shared { link: Link.to(:nothing), ways: Ways {}, depends_on: 0, work: 0.0 }
   step = Step { tally: Tally { first: 0, size: 1, needed: 1 }, depends_on: 0, chance: impossible() }
   Plan {
     chances: List.filled(size, impossible()),
     links: List.filled(size, Link.to(:nothing)),
-    shared: [Shared {
-      link: Link.to(:nothing),
-      ways: Ways {},
-      depends_on: 0,
-      work: 0.0,
-    }; max_shared],
+    shared: [node; max_shared],
     shared_count: 0,
     steps: List.filled(size, step),
     step_count: 0,
@@ -115,6 +94,27 @@ fn Plan.new(size: Size) -> Plan {
 }
 
 fn Plan.size(self) -> Size { @links.size }
+
+// How a node's chance is found.
+type Formula = known(Bounds) | complement(Size) | count(Tally)
+
+// A part that needs none of its members, or more than it has, is as well known as an event.
+inline fn System.formula_of(self, id: Size) -> Formula {
+  proved require id < @nodes.size
+
+  members = @members_of(id)
+  match @nodes[id].rule {
+    :event(chance) => :known(chance)
+    :complement => :complement(members[0])
+    :at_least(0) => :known(certain())
+    :at_least(needed) if needed > members.size => :known(impossible())
+    :at_least(needed) => :count(Tally { first: @nodes[id].first, size: members.size, needed })
+  }
+}
+
+spec fn System.is_tally_of(self, id: Int, tally: Tally) -> Bool {
+  0 <= id < @nodes.size and tally.first == @nodes[id].first and tally.end() == @nodes[id].end
+}
 
 // The chance of an event, or of a self-contained part that's been worked out.
 inline fn Plan.known_chance(self, system: System, id: Size) -> Bounds {
@@ -130,10 +130,11 @@ fn Plan.work_out(edit self, system: System, reach: Reach, id: Size) {
   claim @size() == (old self).size()
   claim never panics
 
+  // A complement is never tied, since it has only one member.
   is_tied = reach.findings[id].kind is :tied
   @chances[id] = match system.formula_of(id) {
     :known(chance) => chance
-    :complement(member) => @known_chance(system, member).complement()  // One member can't be tied.
+    :complement(member) => @known_chance(system, member).complement()
     :count(tally) if is_tied => @extremes_of_part(system, reach, id, tally)
     :count(tally) => @count_independent(system, id, tally)
   }
@@ -249,7 +250,3 @@ fn Plan.depends_on(self, link: Link) -> Bits {
     :step(index) => @steps[index].depends_on
   }
 }
-
-fn only(bit: Bit) -> Bits { 1 << bit }
-
-fn has_bit(bits: Bits, bit: Bit) -> Bool { (bits & only(bit)) != 0 }

@@ -8,14 +8,14 @@
 // - The rest may still widen the bounds, but are blended last to limit that, by `unheld_ranges`.
 part of probability
 
-// The most ranges used both ways that a tied part holds to one chance. Each may double
-// its time.
+// The most ranges used both ways that a tied part holds to one chance. Each may double its time.
 const max_held = 4
 
 // A range whose `width` is no more than this can't change an answer's first 13 digits.
 const negligible_width = 1 << 16
 
-// The first `count` of `ids` are self-contained nodes, from the widest down.
+// The ranges that a tied part holds. The first `count` of `ids` are self-contained nodes, from the
+// widest down.
 type Held { ids: [Size; max_held], chances: [Bounds; max_held], count: Size }
   claim @count <= max_held
 
@@ -28,15 +28,15 @@ fn has_position(set: HeldSet, at: Size) -> Bool {
   ((set >> at) & 1) == 1
 }
 
-// What a held range is supposed to be in one outcome, which is the set of those that happen. That's
-// none for any other node.
+// Returns the chance that a held range has in one outcome, which is the set of those that are taken
+// to happen. Returns none for a node that isn't held.
 inline fn Held.supposed_chance(self, id: Size, outcome: HeldSet) -> Bounds? {
   at = try @ids[..@count].find(id)
   if has_position(outcome, at) { certain() } else { impossible() }
 }
 
-// Works out a tied part. Its chance is linear in each range's, so it's least and greatest
-// where each of them is at one of its ends.
+// Works out a tied part. Its chance is linear in each range's, so it's least and greatest where
+// each of them is at one of its ends.
 fn Plan.extremes_of_part(
   edit self,
   system: System,
