@@ -1,7 +1,84 @@
 # probability
-Probabilities that keep their digits close to 0 and close to 1. As an F64, a chance of 1 - 1e-20 is just 1, and the risk is gone. This package stores whichever is smaller, the chance or its complement, and gives every answer as a lower and an upper bound.
+This Stet package works out very small risks, such as the chance that all of a dam's gates fail in the same flood. Ordinary floats lose those: as an F64, a chance of 1 - 1e-20 is just 1, and the risk is gone. This package stores whichever is smaller, the chance or its complement, and gives every answer as a lower and an upper bound.
 
-Add it with `stet add DIR dams/probability`, where DIR is this folder.
+You can describe a system gate by gate and ask how likely it is to fail, combine independent events directly, and pick the safest of several designs.
+
+## A first program
+You need `stet` on your PATH. In an empty folder, run these commands, with the path of this package's folder in place of `../probability`.
+
+```sh
+stet new . tool empty
+stet add ../probability dams/probability
+```
+
+Replace src/main.stet with this program. It describes two gates that share a power supply, and asks for the chance that both fail.
+
+```stet
+import dams/probability { System, parse }
+
+fn main() {
+  var dam = System()
+  dam.add_event("power out", parse("1e-4"))
+  dam.add_event("A jams", parse("1e-2"))
+  dam.add_event("B jams", parse("1e-3"))
+  dam.add_any("A fails", ["A jams", "power out"])
+  dam.add_any("B fails", ["B jams", "power out"])
+  dam.add_all("both fail", ["A fails", "B fails"])
+
+  var workspace = dam.workspace()
+  risk = dam.chance_of("both fail", edit workspace)
+  Console.print("In one year: {risk}")
+  Console.print("In 100 years: {risk.at_least_once_in(100)}")
+
+  // A chance can be a range, if it's only known to lie between two estimates.
+  dam.set_chance("power out", parse("1e-5").spanning(parse("1e-3")))
+  Console.print("With unsure power: {dam.chance_of("both fail", edit workspace)}")
+}
+```
+
+Then run it.
+
+```sh
+stet run
+```
+
+It prints each answer as two bounds, which the true chance lies between.
+
+```text
+In one year: [1.09998e-4, 1.1e-4]
+In 100 years: [0.0109402, 0.0109403]
+With unsure power: [1.99998e-5, 0.00101]
+```
+
+For a longer example, run `stet run demo/main.stet` in this package's folder. It compares several spillways.
+
+## How far you can trust an answer
+Stet proves, for every input, that reading a chance, combining independent events and writing the result as decimals give bounds that enclose the true chance. It also proves that those calls never report a possible event as impossible, and that a design is only ranked ahead or picked if its bounds don't overlap the others'.
+
+There are two gaps to know about:
+- **The chances that a system gives are only tested,** including those in the program above. They're compared with exact sums and known answers. So whatever you combine, rank or pick from them is only as sure as they are.
+- **The calls that combine events are only proved right for independent events,** and nothing checks that yours are.
+
+How close together the bounds are is also mostly tested, and not proved. The full lists of [what's proved](#whats-proved-in-full) and [what's only tested](#whats-only-tested-in-full) are below.
+
+## Systems
+In a `System`, events and parts have names, and a name is the same event or part wherever it's used. That's how the first program's gates share their power. A question may be refused if one part ties together more than 20 shared events, and some wirings are slow, as [the fine print](#the-fine-print-on-systems) explains.
+
+| Call | What it does |
+|-|-|
+| `add_event(name, chance)` | Declares an event, which is independent of every other |
+| `add_all(name, members)`, `add_any(name, members)`, `add_at_least(name, needed, members)` | Declares a part made of earlier events and parts. A member that's listed twice counts twice |
+| `add_complement(name, member)` | Declares a part that happens if its member doesn't |
+| `set_chance(name, chance)` | Gives an event a new chance |
+| `workspace()` | Makes the space to ask about anything that's been declared so far |
+| `chance_of(name, edit workspace)` | Gives the `Bounds` of an event or a part, without allocating |
+
+A change fails with `Misnamed` and leaves the system as it was, if a name is `:already_declared` or `:undeclared`, or if what's given a new chance is `:not_an_event`. A question fails with `Unanswered`, which is `:undeclared`, `:too_many_shared(count)` or `:needs_workspace(size)`. `Workspace(size)` makes one of that size, at about 390 bytes for each name or each use, whichever there are more of. One workspace can serve for any number of questions and systems.
+
+An answer is ordinary bounds, so the other calls take it as independent. That's right for years that are each a fresh trial, but combine two parts of a system by declaring a third.
+
+## Combining independent events
+An event's chance is a `Bounds`, which is a lower and an upper bound on the true chance. **These calls take their inputs to be independent,** so `a.both(a)` means two separate events with the same chance. An event that's used twice gives tight bounds on the wrong number. If there's a common cause, such as a shared power supply, describe a [system](#systems).
 
 ```stet
 import dams/probability { at_least, parse, ratio }
@@ -18,11 +95,6 @@ fn main() {
 }
 ```
 
-demo/main.stet describes some spillways gate by gate, as a [system](#systems) whose gates share a power supply, and compares them. Build and run it with `stet run demo/main.stet`.
-
-## Calls
-An event's chance is a `Bounds`. **These calls take their inputs to be independent,** so `a.both(a)` means two separate events with the same chance. An event that's used twice gives tight bounds on the wrong number. If there's a common cause, such as a shared power supply, describe a [system](#systems).
-
 | Call | What it gives |
 |-|-|
 | `parse(text)` | Bounds on a decimal of any length, such as `0.25`, `3e-400` or `1 - 1e-30` |
@@ -34,7 +106,7 @@ An event's chance is a `Bounds`. **These calls take their inputs to be independe
 | `at_least(needed, events)` | The chance that at least that many of the events happen |
 | `a.at_least_once_in(years)`, `a.every_time_in(years)` | The chance over that many years, or other trials |
 | `a.rank(b)` | `:less_likely`, `:more_likely` or `:overlapping` |
-| `safest(chances, of: :failing)`, `safest(chances, of: :holding)` | The position of the [safest design](#the-safest-design) in a list |
+| `safest(chances, of: :failing)`, `safest(chances, of: :holding)` | The position of the [safest design](#picking-the-safest-design) in a list |
 | `a.is_impossible()`, `a.is_certain()` | Whether the upper bound is 0, or the lower bound is 1 |
 | `"{a}"`, `a.to_decimals(digits)`, `a.to_floats()` | The bounds, rounded outward |
 
@@ -42,7 +114,7 @@ An event's chance is a `Bounds`. **These calls take their inputs to be independe
 
 `at_least` works on the stack. That's enough for any question about 2,048 events, and for any number of events if at most 1,024 are needed, or fewer than 1,024 can be spared. Past that it fails with `NeedsScratch`. Make a `List.filled(scratch_size(needed, events.size), Probability.zero())` once, and lend it to `at_least_using(needed, events, edit scratch)`.
 
-## The safest design
+## Picking the safest design
 `safest` takes a chance for each design, and gives the position of the one that's least likely to fail. With `of: :holding` it takes the chances of holding, and gives the most likely.
 
 ```stet
@@ -64,73 +136,28 @@ fn main() {
 
 **A design is only the safest if `rank` puts it ahead of every other.** So `safest` fails with `NoSafest`, which is `:overlapping` if the best designs' bounds overlap, touch or are equal, even if they can't fail, and `:no_designs` for an empty list. Designs that are worse than the safest may overlap each other.
 
-## Systems
-In a `System`, events and parts have names, and a name is the same event or part wherever it's used. So a dam can be described gate by gate.
+## The fine print on systems
+These rules matter once a system has ranges, many shared events or many gates.
 
-```stet
-import dams/probability { System, parse }
-
-fn main() {
-  var dam = System()
-  dam.add_event("power out", parse("1e-4"))
-  dam.add_event("A jams", parse("1e-2"))
-  dam.add_event("B jams", parse("1e-3"))
-  dam.add_any("A fails", ["A jams", "power out"])
-  dam.add_any("B fails", ["B jams", "power out"])
-  dam.add_all("both fail", ["A fails", "B fails"])
-
-  var workspace = dam.workspace()
-  Console.print("{dam.chance_of("both fail", edit workspace)}")  // [1.09998e-4, 1.1e-4]
-
-  dam.set_chance("power out", parse("1e-5").spanning(parse("1e-3")))
-  Console.print("{dam.chance_of("both fail", edit workspace)}")  // [1.99998e-5, 0.00101]
-}
-```
-
-| Call | What it does |
-|-|-|
-| `add_event(name, chance)` | Declares an event, which is independent of every other |
-| `add_all(name, members)`, `add_any(name, members)`, `add_at_least(name, needed, members)` | Declares a part made of earlier events and parts. A member that's listed twice counts twice |
-| `add_complement(name, member)` | Declares a part that happens if its member doesn't |
-| `set_chance(name, chance)` | Gives an event a new chance |
-| `workspace()` | Makes the space to ask about anything that's been declared so far |
-| `chance_of(name, edit workspace)` | Gives the `Bounds` of an event or a part, without allocating |
-
-A change fails with `Misnamed` and leaves the system as it was, if a name is `:already_declared` or `:undeclared`, or if what's given a new chance is `:not_an_event`. A question fails with `Unanswered`, which is `:undeclared`, `:too_many_shared(count)` or `:needs_workspace(size)`. `Workspace(size)` makes one of that size, at about 380 bytes for each name or each use, whichever there are more of. One workspace can serve for any number of questions and systems.
-
-An answer is ordinary bounds, so the other calls take it as independent. That's right for years that are each a fresh trial, but combine two parts of a system by declaring a third.
-
-**Ranges.** An event that's given a range has one true chance, the same everywhere. With up to 10,000 events and uses, each bound is the least or greatest answer that the events allow, to 12 digits of its smaller side. Bounds near the smallest probability may be wider.
+### Ranges
+An event that's given a range has one true chance, the same everywhere. With up to 10,000 events and uses, each bound is the least or greatest answer that the events allow, to 12 digits of its smaller side. Bounds near the smallest probability may be wider.
 
 A range is *used both ways* if it's reached through both an odd and an even number of complements, as when it chooses between a large flood and a small one. The bounds are that tight with up to four of those, in any order of declarations. A chance that's one number, rounded outward, isn't one of the four. With more, each may widen each bound by up to the width of its own range, and then the order in which you describe the system, such as that of a part's members, can matter.
 
-**The limit is 20 shared events in each self-contained part.** A part is *self-contained* if the question reaches everything beneath it only through it, as with a dam that has its own supplies. The part that's asked about is one too. An event is *shared* if the part reaches it by more than one route, and a self-contained part further down counts there as a single event. Whatever the question doesn't reach doesn't count. Within that limit, a question is always answered. Past it, it may be refused with the largest count, before any chance is worked out.
+### The limit on shared events
+The limit is 20 shared events in each self-contained part. A part is *self-contained* if the question reaches everything beneath it only through it, as with a dam that has its own supplies. The part that's asked about is one too. An event is *shared* if the part reaches it by more than one route, and a self-contained part further down counts there as a single event. Whatever the question doesn't reach doesn't count. Within that limit, a question is always answered. Past it, it may be refused with the largest count, before any chance is worked out. [NOTES.md](NOTES.md) says which of those questions are answered all the same.
 
-**Time.** A question's time depends on what it reaches, and not on what else is declared, or in what order. Self-contained parts take the sum of their times. So do the members of such a part, if they fall into groups that share nothing with each other. So it's quick to have many gates that each depend on at most one shared event, if nothing else uses those events.
+### How long a question takes
+A question's time depends on what it reaches, and not on what else is declared, or in what order. Self-contained parts take the sum of their times. So do the members of such a part, if they fall into groups that share nothing with each other. So it's quick to have many gates that each depend on at most one shared event, if nothing else uses those events.
 
 Shared events that are tied together each double the time. What's doubled is the work on the places where they meet, since other events and chains of parts are worked out once. These wirings are still slow, if they have both many supplies and many gates:
 - Each gate uses two or more shared events, which tie them all together, as in a ring. One flood or operator that's listed in every gate ties them too, so list it once, in a part above the gates.
 - Each gate has one supply, but something outside the part that counts the gates also uses a supply or a gate. Half of 400 gates takes seconds on 12 supplies, so it would take a quarter of an hour on 20.
 - Two large parts have their own supplies, but a third uses a supply of each.
 
-Each of the four ranges that are used both ways can also double the time of the self-contained part that it's in.
+Each of the four ranges that are used both ways can also double the time of the self-contained part that it's in. [bench/README.md](bench/README.md) has measured times, for systems and for the other calls.
 
-In these timings a gate fails if it jams, or if it has no power. They're from bench/systems.stet and test/slow_questions.stet.
-
-| Question | A gate has no power if | Shared | Time |
-|-|-|-|-|
-| All of 3 gates, with 1,000 cables, and a million | Any cable fails | 1 | 0.1 ms and 0.1 s |
-| At least 200 of 400 gates, and 5,000 of 10,000 | Its one supply fails | 20 | 3 ms and 2 s |
-| At least 3 of 1,000 gates | Its one supply and its own backup both fail | 20 | 1 ms |
-| At least 200 of 400 gates, or else the first supply | Its one supply fails | 12 | 4 s |
-| At least 3 of 16 gates | Both supplies beside it in a ring fail | 16 | 0.1 s |
-| At least 3 of 20 gates, with or without a chain of a million parts above them | Both supplies beside it in a ring fail | 20 | 1 to 2 s |
-| At least 3 of 1,000 gates | Both supplies beside it in a ring fail | 20 | 8 to 15 s |
-| At least 500 of 1,000 gates | Both supplies beside it in a ring fail | 10 | 5 to 10 s |
-| At least 120 of 200 gates, or else any two neighbors in a ring of 18 other supplies | Its one supply fails | 2 and 18 | 0.1 s |
-| Each of 90,000 dams in one system, which need 2 of 6 gates in a flood | Its dam's mains and generator both fail | 1 in each | 0.4 s in all |
-
-## The two words
+## How a probability is stored
 `a.lower` and `a.upper` are each a `Probability`, which is an exact number in 16 bytes. It has `complement`, `is_below` and `==`, and `Bounds.exactly(p)` makes it an event. `words` and `Probability.from_words` give its bits and take them back.
 
 | Word | Bits | Holds |
@@ -143,22 +170,8 @@ The stored number is fraction × 2^(exponent - 64), and is at most a half. The s
 
 One `both` or `either` keeps about 18 digits of the smaller side. Long calculations, high powers and decimal exponents in the thousands keep fewer, and the bounds widen to show it. Reading or writing a decimal loses about one more digit for each further digit in its exponent, so six are still right near 1e-1000000000000.
 
-## Speed
-These are from bench/main.stet, on one core of a busy Xeon server, for both bounds together.
-
-| Operation | Time |
-|-|-|
-| `both`, `either`, `rank` | 20 to 60 ns |
-| 100 years, and 2^63 - 1 years | 0.3 µs and 3 µs |
-| At least 3 of 5, and 50 of 100 | 0.4 µs and 0.1 ms |
-| At least 10 of a million, and 10,000 of 20,000 | 0.5 s and 4 s |
-
-Picking the safest of a million designs takes about 10 ms, in test/million_designs.stet.
-
-## What's proved
-These hold for every input, down to the smallest probability, unless a rule says otherwise. A true chance is any exact fraction. Two gaps run through them:
-- The calls that combine events are only proved right for independent events, and nothing checks that yours are.
-- The chances that a system gives are only tested. So whatever you combine, rank or pick from them is only as sure as they are.
+## What's proved, in full
+These hold for every input, down to the smallest probability, unless a rule says otherwise. A true chance is any exact fraction. The [two gaps](#how-far-you-can-trust-an-answer) above run through them.
 
 **The bounds enclose the true chance.**
 - `ratio` encloses its fraction, and `from_float` gives exactly the number that the float's bits stand for. `parse` encloses the decimal that's written, however long it is. `parse` and `from_float` accept a number exactly if it's from 0 to 1, and `ratio` accepts any count from 0 up to a positive total.
@@ -193,10 +206,10 @@ These hold for every input, down to the smallest probability, unless a rule says
 
 The proofs rest on these definitions, which are worth reading: the arithmetic and the layout of a float in fraction.stet, `Probability.value` in point.stet, `Bounds.encloses` in probability.stet, `chance_of_at_least` in several.stet, and `written_value` in reading.stet. The tests compare with exact fractions that share none of them.
 
-## What's only tested
-- **A system's answers:** that they enclose the true chance, say impossible or certain exactly when it's so, and keep their digits. The one step that they're rounded in, `Bounds.blend`, is proved to enclose and to know when it's sure, but how the steps are put together isn't. Random systems of up to 8 events are compared with an exact sum over every outcome, at each end of their ranges, and larger ones with known answers. That includes ranges that are used both ways, and that one question leaves nothing in a workspace that changes the next.
-- That shared events are counted as [Systems](#systems) says, so that a question within the limit isn't refused, and what a question's time depends on.
-- **How tight the other bounds are:** those of `ratio`, `parse`, `at_least` and the two calls over years, and of `both` and `either` near the smallest probability. They're compared with exact fractions on random inputs, with binary exponents down to about -1200, and on chosen cases beyond that. Combining is also compared on random inputs near the smallest probability.
-- Which spellings `parse` takes for a number. Its claims cut up the text in the same way that it does.
-- That `to_floats` gives the nearest floats, and that `to_decimals` gives the digits that were asked for, right to about the last one. That's for binary exponents down to about -1200. With decimal exponents in the thousands, the last digits are only a bound.
-- That `"{a}"` puts the two decimals in brackets, with the lower one first.
+## What's only tested, in full
+- **A system's answers** are tested to enclose the true chance, say impossible or certain exactly when it's so, and keep their digits. The one step that they're rounded in, `Bounds.blend`, is proved to enclose and to know when it's sure, but how the steps are put together isn't. Random systems of up to 8 events are compared with an exact sum over every outcome, at each end of their ranges, and larger ones with known answers. That includes ranges that are used both ways, and that one question leaves nothing in a workspace that changes the next.
+- Tests check that shared events are counted as [the limit](#the-limit-on-shared-events) says, so that a question within it isn't refused. They also check what a question's time depends on.
+- **How tight the other bounds are** is tested for `ratio`, `parse`, `at_least` and the two calls over years, and for `both` and `either` near the smallest probability. They're compared with exact fractions on random inputs, with binary exponents down to about -1200, and on chosen cases beyond that. Combining is also compared on random inputs near the smallest probability.
+- Which spellings `parse` takes for a number is only tested, since its claims cut up the text in the same way that it does.
+- Tests check that `to_floats` gives the nearest floats, and that `to_decimals` gives the digits that were asked for, right to about the last one. That's for binary exponents down to about -1200. With decimal exponents in the thousands, the last digits are only a bound.
+- Tests check that `"{a}"` puts the two decimals in brackets, with the lower one first.
