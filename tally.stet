@@ -33,13 +33,14 @@ fn Plan.count_independent(edit self, system: System, id: Size, tally: Tally) -> 
   claim @size() == (old self).size()
   claim never panics
 
-  @reached[..tally.needed].fill(impossible())
+  (needed, spare) = (tally.needed, tally.spare())
+  @reached[..needed].fill(impossible())
   for at, member in system.members_of(id) {
     chance = @known_chance(system, member)
-    count_member(edit @reached[..tally.needed], chance, at, tally.spare())
+    count_member(edit @reached[..needed], chance, at, spare)
   }
 
-  @reached[tally.needed - 1]
+  @reached[needed - 1]
 }
 
 // Counts the members whose chance is the same in every combination, and lists the others as left.
